@@ -1,0 +1,19 @@
+# Notes
+
+## Open questions
+SPEC.md is a short brief, so these were decided here. Each changes who pays what.
+
+- **Who pays during the grace period?** The producer, until the rent passes to the buyer. The free days are a separate allowance, counted from a lot's arrival.
+- **Does a resale have a grace period of its own?** No, or a chain of resales could put off a buyer's rent for ever. Rent passes on the day of the resale, or when the auction's grace period ends if that's later.
+- **How much does too large a collection stop?** The lot as it was received, with every lot divided from it, for every owner and every period, even one that ends before the collection. The row that's wrong or missing could be any earlier one.
+- **What does the old billing do, besides charging for a whole lot until its last sack leaves?** It passes the whole lot to the first buyer, ignores later sales, and counts that buyer's rates from the sale and not from the arrival.
+- **What are the real rates?** The brief gives none. The rates, the 7 free days and the 14 days of grace in legacy/godown.py are invented.
+
+## Rules that must always hold
+1. Each day that a sack spends in the warehouse is either free or charged to exactly one party.
+2. Nobody pays for a sack before it arrives, or once it has been collected.
+3. The producer pays until the grace period after the auction ends. From then on, whoever owns the sack that day pays.
+4. Dividing or reselling a lot never resets its age: a day costs the old module's rate for the time since the tea arrived.
+5. Selling, dividing and collecting never make or lose a sack.
+6. A collection larger than the owner's remaining stock stops that lot from being billed, and no other lot.
+7. Every difference is explained: my old bill plus the listed differences is my new bill, to the sack-day and to the cent.

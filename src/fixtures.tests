@@ -1,0 +1,13 @@
+// Values that several modules' tests share.
+import ./days { Day }
+import ./lot { Action, Movement, Receipt, Sacks }
+import ./stock { Stock }
+
+pub fn on(day: Day, owner: Str, action: Action, sacks: Sacks, lot: Str = "K1") -> Movement {
+  Movement { line: 0, day, lot, owner, sacks, action }
+}
+
+// Farm delivers 40 sacks as lot K1 on day 0, and then these movements happen.
+pub fn stock_after(movements: [Movement]) -> Stock {
+  Stock.after(Receipt { day: 0, lot: "K1", producer: "Farm", sacks: 40 }, movements)
+}

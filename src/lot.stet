@@ -1,0 +1,11 @@
+// What the ledger records about a lot of tea.
+import ./days { Day }
+
+pub type Sacks = Int where it >= 1, "must be at least 1"
+
+pub data Receipt { day: Day, lot: Text, producer: Text, sacks: Sacks }
+
+pub type Action = sell(buyer: Text) | divide(new_lot: Text) | collect
+
+// An owner does something with some of their sacks in a lot. `line` is the ledger's.
+pub data Movement { line: Int, day: Day, lot: Text, owner: Text, sacks: Sacks, action: Action }

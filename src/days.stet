@@ -2,3 +2,18 @@
 import time
 
 pub type Day = time.DayNumber
+
+// Any Day, or the one after the calendar's last.
+pub type Boundary = Int where -719_528 <= it <= 2_932_897
+
+// The days from `start` up to `end`, which isn't one of them.
+pub data Span { start: Boundary, end: Boundary }
+
+// Returns the span, cut short at `day` if that's strictly inside it.
+pub fn Span.cut(self, day: Int) -> Span {
+  if @start < day < @end { Span { start: @start, end: day } } else { self }
+}
+
+pub spec fn Span.is_first_part_of(self, whole: Span) -> Bool {
+  whole.start == @start and @start < @end <= whole.end
+}

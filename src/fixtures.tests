@@ -2,6 +2,13 @@
 import ./days { Day }
 import ./lot { Action, Movement, Receipt, Sacks }
 import ./stock { Stock }
+import ./tariff { Band, Tariff }
+
+pub const leaf_tariff = Tariff {
+  free_days: 7,
+  grace_days: 14,
+  bands: [Band { from_age: 0, rate: 1.20 }, Band { from_age: 30, rate: 1.80 }],
+}
 
 pub fn on(day: Day, owner: Str, action: Action, sacks: Sacks, lot: Str = "K1") -> Movement {
   Movement { line: 0, day, lot, owner, sacks, action }

@@ -1,5 +1,5 @@
 // A name that changes over time, such as a sack's owner or its lot number.
-import ./days { Day }
+import ./days { Day, Span }
 
 pub data Change { day: Day, name: Text }
 
@@ -11,3 +11,21 @@ pub fn History.latest(self) -> Str {
 }
 
 pub fn History.record(edit self, day: Day, name: Str) { @changes.push(Change { day, name }) }
+
+// Returns the name at the close of a day.
+pub fn History.on(self, day: Int) -> Str {
+  if @changes.last_where(change => change.day <= day) is some(last) { last.name } else { @original }
+}
+
+// Returns the first part of a span, up to the next change.
+pub fn History.steady_part(self, span: Span) -> Span {
+  require span.start < span.end
+
+  claim result.is_first_part_of(span)
+  claim every change in @changes { change.day <= result.start or result.end <= change.day }
+  claim every day in result.start..result.end { @on(day) == @on(span.start) }
+
+  var part = span
+  for change in @changes { part = part.cut(change.day) }
+  part
+}

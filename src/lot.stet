@@ -1,5 +1,6 @@
 // What the ledger records about a lot of tea.
 import ./days { Day }
+import ./tariff { Tariff }
 
 pub type Sacks = Int where it >= 1, "must be at least 1"
 
@@ -9,3 +10,7 @@ pub type Action = sell(buyer: Text) | divide(new_lot: Text) | collect
 
 // An owner does something with some of their sacks in a lot. `line` is the ledger's.
 pub data Movement { line: Int, day: Day, lot: Text, owner: Text, sacks: Sacks, action: Action }
+
+// A lot as it was received. Its movements are in date order, and include those of every lot that
+// was divided from it.
+pub data Lot { receipt: Receipt, grade: Text, tariff: Tariff, movements: List<Movement> = [] }

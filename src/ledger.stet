@@ -1,0 +1,149 @@
+// Reads the warehouse's ledger, and sorts its rows into the lots that were received.
+import csv
+import time
+import unicode
+import ./lot { Action, Lot, Movement, Receipt, Sacks }
+import ./names { Names }
+import ./tariff { Tariff }
+
+pub data Ledger { lots: List<Lot> }
+
+pub data InvalidLedger { message: Text }
+
+type Event = receive | sell | divide | collect
+
+data Row {
+  date: time.Date,
+  event: Event,
+  lot: Text,
+  sacks: Sacks,
+  owner: Text,
+  to: Text,
+  grade: Text,
+}
+
+Row is csv.Csv
+
+// The rows that have been read so far.
+type Entries {
+  lots: List<Lot> = [],
+  movements: List<Movement> = [],
+  owners: Names = Names.new(),
+  numbers: Names = Names.new(),
+  created_on_line: Map<Text, Int> = Map(),
+}
+
+fn invalid(line: Int, problem: Str) -> InvalidLedger {
+  InvalidLedger { message: "line {line}: {problem}" }
+}
+
+fn read_name(edit names: Names, cell: Str, column: Str, line: Int) -> Text {
+  name = unicode.trim(cell)
+  if name.is_empty() { fail invalid(line, "`{column}` is empty") }
+  if name.chars.any(char => char.is_unsafe_to_print()) {
+    fail invalid(line, "`{column}` has a control character")
+  }
+
+  names.add(name)
+}
+
+fn Entries.create_number(edit self, number: Str, line: Int) {
+  if @created_on_line.get(number) is some(earlier) {
+    fail invalid(line, "lot {number} was already created on line {earlier}")
+  }
+
+  @created_on_line[number] = line
+}
+
+fn Entries.add(edit self, row: Row, line: Int, tariffs: Map<Text, Tariff>) {
+  day = row.date.day_number()
+  number = read_name(edit @numbers, row.lot, "lot", line)
+  owner = read_name(edit @owners, row.owner, "owner", line)
+  if row.event is :receive | :collect and not row.to.is_empty() {
+    fail invalid(line, "`to` is only for sell and divide")
+  }
+
+  action: Action = match row.event {
+    :receive => {
+      grade = row.grade.upper_ascii()
+      tariff = tariffs.get(grade)
+        else fail invalid(line, "`grade` must be one of {tariffs.keys().join(", ")}")
+      @create_number(number, line)
+      receipt = Receipt { day, lot: number, producer: owner, sacks: row.sacks }
+      @lots.push(Lot { receipt, grade, tariff })
+      return
+    }
+    :sell => {
+      buyer = read_name(edit @owners, row.to, "to", line)
+      if buyer == owner {
+        fail invalid(line, "{owner} is both the seller and the buyer")
+      }
+
+      :sell(buyer)
+    }
+    :divide => {
+      new_lot = read_name(edit @numbers, row.to, "to", line)
+      @create_number(new_lot, line)
+      :divide(new_lot)
+    }
+    :collect => :collect
+  }
+
+  @movements.push(Movement { line, day, lot: number, owner, sacks: row.sacks, action })
+}
+
+// Maps each lot number to the position of the received lot that it descends from. This ends,
+// because no number is created twice.
+fn Entries.origins(self) -> Map<Text, Int> {
+  var parts = Map<Text, List<Text>>(), origins = Map<Text, Int>()
+  for movement in @movements {
+    if movement.action is :divide(new_lot) { parts.get_or_insert(movement.lot, []).push(new_lot) }
+  }
+
+  for position, received in @lots {
+    var waiting: List<Text> = [received.receipt.lot]
+    while waiting.pop() is some(number) {
+      if parts.get(number) is some(divided) { waiting.extend(divided) }
+      origins[number] = position
+    }
+  }
+
+  origins
+}
+
+fn read_entries(text: Str, tariffs: Map<Text, Tariff>) -> Entries {
+  var reader = csv.named_reader(text, ','), entries = Entries {}
+  reader.rename_columns(name => name.trim().lower_ascii())
+  for column in csv.column_names<Row>() {
+    if not reader.names.has(column) { fail invalid(1, "the header has no `{column}` column") }
+  }
+
+  while reader.next() {
+    if reader.row.all(cell => cell.is_blank()) { continue }
+    entries.add(reader.decode<Row>(csv.RecordOptions { trim_cells: true }), reader.line, tariffs)
+  }
+
+  entries
+}
+
+pub fn read(text: Str, tariffs: Map<Text, Tariff>) -> Ledger {
+  var entries = read_entries(text, tariffs) catch e {
+    fail match e {
+      InvalidLedger(problem) => problem
+      csv.ParseError(problem) => InvalidLedger { message: "{problem}" }
+      csv.RecordError(problem) => InvalidLedger { message: "{problem}" }
+    }
+  }
+
+  // The sort is stable, so the rows for one day stay in the file's order.
+  entries.movements.sort_by_int(movement => movement.day)
+  origins = entries.origins()
+  for movement in entries.movements {
+    // A mistyped number means that some other lot is missing a row, and there's no telling which.
+    origin = origins.get(movement.lot)
+      else fail invalid(movement.line, "lot {movement.lot} was never received or divided off")
+    entries.lots[origin].movements.push(movement)
+  }
+
+  Ledger { lots: entries.lots }
+}

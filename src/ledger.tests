@@ -1,0 +1,59 @@
+import ./fixtures { leaf_tariff }
+
+const opening = "date,event,lot,sacks,owner,to,grade\n1970-01-01,receive,K1,40,Farm,,BP1\n"
+
+fn read_leaf(text: Str) -> Ledger { read(text, Map.of_pairs([("BP1", leaf_tariff)])) }
+
+// Returns why a ledger is refused if these rows follow its opening.
+fn refusal(rows: Str) -> Text {
+  _ = read_leaf(opening + rows) catch e { return e.message }
+  "accepted"
+}
+
+test "rows are put in date order, under the lot that was received" {
+  rows = """
+    1970-01-09,collect,K1-B,1,Farm,,
+    1970-01-05,divide,K1,10,Farm,K1-A,
+    1970-01-05,divide,K1-A,5,Farm,K1-B,
+    1970-01-03,sell,K2,20,Farm,Ann,
+    1970-01-02,receive,K2,20,Farm,,BP1
+    """
+  lots = read_leaf(opening + rows).lots
+  expect lots.map(received => received.movements.map(movement => movement.line)) == [[4, 5, 3], [6]]
+  expect lots[1].receipt == Receipt { day: 1, lot: "K2", producer: "Farm", sacks: 20 }
+}
+
+test "a spreadsheet's habits and a clerk's spellings are accepted" {
+  text = "\u{feff}Event, Date,Lot,Sacks,Owner,To,Grade,Note\r\n"
+    + "receive,1970-01-01,K1,40,\"Tea, Ltd\",,bp1,wet\r\n,,,,,,,\r\n"
+    + "sell, 1970-01-02, k1, 4,\"TEA,  LTD \", Ann,BP1,\r\n"
+  expect read_leaf(text).lots[0].movements
+    == [Movement { line: 4, day: 1, lot: "K1", owner: "Tea, Ltd", sacks: 4, action: :sell("Ann") }]
+}
+
+test "a lot number is created exactly once" {
+  taken = "line 3: lot K1 was already created on line 2"
+  expect refusal("1970-01-02,receive,k1,1,Ann,,BP1") == taken
+  expect refusal("1970-01-02,divide,K1,1,Farm,K1,") == taken
+  unknown = "line 3: lot X was never received or divided off"
+  expect refusal("1970-01-02,collect,X,1,Farm,,") == unknown
+  expect refusal("1970-01-02,divide,X,1,Farm,Y,\n1970-01-02,divide,Y,1,Farm,X,") == unknown
+}
+
+test "a row that makes no sense is refused with its line" {
+  expect refusal("1970-01-02,receive,K2,1,Ann,,XX") == "line 3: `grade` must be one of BP1"
+  expect refusal("1970-01-02,sell,K1,1,Farm,,") == "line 3: `to` is empty"
+  expect refusal("1970-01-02,sell,K1,1,Farm,\"A\nB\",") == "line 3: `to` has a control character"
+  expect refusal("1970-01-02,sell,K1,1,Farm,FARM,")
+    == "line 3: Farm is both the seller and the buyer"
+  expect refusal("1970-01-02,collect,K1,1,Farm,Ann,") == "line 3: `to` is only for sell and divide"
+  expect refusal("1970-01-02,collect,K1,0,Farm,,") == "sacks: must be at least 1, on line 3"
+  expect refusal("1970-02-30,collect,K1,1,Farm,,")
+    == "date: must be a date, such as 2026-01-02, on line 3"
+  expect refusal("1970-01-02,burn,K1,1,Farm,,")
+    == "event: must be one of the allowed values (receive, sell, divide, collect), on line 3"
+  expect refusal("1970-01-02,collect,K1")
+    == "a row has a different number of cells than the header, on line 3"
+}
+
+expect read_leaf("") fails InvalidLedger { message: "line 1: the header has no `date` column" }

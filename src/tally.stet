@@ -1,0 +1,31 @@
+// Exact totals of sack-days and their rent. Nothing is ever rounded.
+import ./runs { Run }
+import ./tariff { Rate, Shillings }
+
+pub data Tally { sack_days: Int = 0, amount: Shillings = 0 }
+
+// The ledger's numbers are too large to add up.
+pub data TooLarge {}
+
+// Returns what a run is charged at a rate. With no rate, none of its sack-days are charged.
+pub fn charged<T>(run: Run<T>, rate: Rate?) -> Tally {
+  claim if succeeds {
+    if rate is some(price) {
+      result.sack_days == run.sacks * (run.span.end - run.span.start)
+        and result.amount.units == result.sack_days * price.units
+    } else {
+      result == Tally {}
+    }
+  }
+
+  price = rate else return Tally {}
+  sack_days = run.sacks.checked_mul(run.span.end - run.span.start) else fail TooLarge {}
+  cents = sack_days.checked_mul(price.units) else fail TooLarge {}
+  Tally { sack_days, amount: Shillings.units(cents) }
+}
+
+pub fn Tally.plus(self, other: Tally) -> Tally {
+  sack_days = @sack_days.checked_add(other.sack_days) else fail TooLarge {}
+  amount = @amount.checked_add(other.amount) else fail TooLarge {}
+  Tally { sack_days, amount }
+}

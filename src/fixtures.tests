@@ -1,6 +1,6 @@
 // Values that several modules' tests share.
 import ./days { Day }
-import ./lot { Action, Movement, Receipt, Sacks }
+import ./lot { Action, Lot, Movement, Receipt, Sacks }
 import ./stock { Stock }
 import ./tariff { Band, Tariff }
 
@@ -15,6 +15,9 @@ pub fn on(day: Day, owner: Str, action: Action, sacks: Sacks, lot: Str = "K1") -
 }
 
 // Farm delivers 40 sacks as lot K1 on day 0, and then these movements happen.
-pub fn stock_after(movements: [Movement]) -> Stock {
-  Stock.after(Receipt { day: 0, lot: "K1", producer: "Farm", sacks: 40 }, movements)
+pub fn lot_with(movements: [Movement]) -> Lot {
+  receipt = Receipt { day: 0, lot: "K1", producer: "Farm", sacks: 40 }
+  Lot { receipt, grade: "BP1", tariff: leaf_tariff, movements }
 }
+
+pub fn stock_after(movements: [Movement]) -> Stock { Stock.after(lot_with([]).receipt, movements) }

@@ -101,6 +101,10 @@ pub fn Stock.after(receipt: Receipt, movements: [Movement]) -> Stock {
   claim if succeeds { result.receipt == receipt }
 
   var stock = Stock.new(receipt)
-  for movement in movements { stock.apply(movement) }
+  for movement in movements {
+    if movement.day < receipt.day { fail Shortfall { movement, held: 0 } }
+    stock.apply(movement)
+  }
+
   stock
 }

@@ -43,3 +43,7 @@ test "sacks that were sold or divided off are no longer there to collect" {
     ..,
   }
 }
+
+test "nobody holds a lot before it arrives" {
+  expect stock_after([on(-1, "Farm", :collect, 1)]) fails Shortfall { held: 0, .. }
+}

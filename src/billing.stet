@@ -1,0 +1,42 @@
+// Bills each lot for a period, and sets aside those whose stock doesn't add up.
+import ./days { Span }
+import ./lot { Lot }
+import ./rent { Terms }
+import ./runs { Run }
+import ./stock { Shortfall, Stock }
+
+// `lines` has every sack-day that the lot spent in storage during the period.
+pub data Bill { lot: Lot, stock: Stock, lines: List<Run<Terms>> }
+
+pub data Stopped { lot: Lot, shortfall: Shortfall }
+
+pub data Billing { period: Span, bills: List<Bill> = [], stopped: List<Stopped> = [] }
+
+pub fn bill_lot(received: Lot, period: Span) -> Bill {
+  // A lot is only billed if every one of its movements was within its owner's stock.
+  claim if succeeds { Stock.apply.calls.size == received.movements.size }
+  claim if succeeds { Stock.apply never failed }
+
+  followed = Stock.after(received.receipt, received.movements)
+  stays = followed.parcels.flat_map(
+    parcel => rent.stay(received.receipt, received.tariff, parcel, period)
+  )
+
+  Bill { lot: received, stock: followed, lines: runs.merge(stays) }
+}
+
+pub fn bill_lots(lots: [Lot], period: Span) -> Billing {
+  claim result.bills.size + result.stopped.size == lots.size
+
+  var billing = Billing { period }
+  for received in lots {
+    bill = bill_lot(received, period) catch shortfall {
+      billing.stopped.push(Stopped { lot: received, shortfall })
+      continue
+    }
+
+    billing.bills.push(bill)
+  }
+
+  billing
+}

@@ -10,6 +10,19 @@ pub data Bill { lot: Lot, stock: Stock, lines: List<Run<Terms>> }
 
 pub data Stopped { lot: Lot, shortfall: Shortfall }
 
+pub fn Stopped.explanation(self) -> Text {
+  movement = @shortfall.movement
+  verb: Str = match movement.action {
+    :sell(_) => "sells"
+    :divide(_) => "divides off"
+    :collect => "collects"
+  }
+
+  "Lot {@lot.receipt.lot} isn't billed: on line {movement.line}, {movement.owner} {verb} "
+    + "{movement.sacks.with_noun("sack", "sacks")} of {movement.lot}, "
+    + "but holds {@shortfall.held} on {days.date(movement.day)}."
+}
+
 pub data Billing { period: Span, bills: List<Bill> = [], stopped: List<Stopped> = [] }
 
 pub fn bill_lot(received: Lot, period: Span) -> Bill {

@@ -17,3 +17,9 @@ pub fn Span.cut(self, day: Int) -> Span {
 pub spec fn Span.is_first_part_of(self, whole: Span) -> Bool {
   whole.start == @start and @start < @end <= whole.end
 }
+
+pub fn date(day: Day) -> time.Date { time.Date.from_day_number(day) }
+
+pub fn Span.first_date(self) -> time.Date { date(@start) }
+
+pub fn Span.last_date(self) -> time.Date { date(@end - 1) }

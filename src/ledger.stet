@@ -2,6 +2,7 @@
 import csv
 import time
 import unicode
+import ./days { Day }
 import ./lot { Action, Lot, Movement, Receipt, Sacks }
 import ./names { Names }
 import ./tariff { Tariff }
@@ -146,4 +147,13 @@ pub fn read(text: Str, tariffs: Map<Text, Tariff>) -> Ledger {
   }
 
   Ledger { lots: entries.lots }
+}
+
+// Returns the days of the earliest and the latest rows, or none if there are no rows.
+pub fn Ledger.first_and_last_days(self) -> (Day, Day)? {
+  dated = @lots.flat_map(
+    received => received.movements.map(movement => movement.day) + [received.receipt.day]
+  )
+
+  (try dated.min(), try dated.max())
 }

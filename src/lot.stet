@@ -14,3 +14,14 @@ pub data Movement { line: Int, day: Day, lot: Text, owner: Text, sacks: Sacks, a
 // A lot as it was received. Its movements are in date order, and include those of every lot that
 // was divided from it.
 pub data Lot { receipt: Receipt, grade: Text, tariff: Tariff, movements: List<Movement> = [] }
+
+// Returns everyone who is recorded as having owned some of the lot.
+pub fn Lot.owners(self) -> Set<Text> {
+  var owners = Set.of([@receipt.producer])
+  for movement in @movements {
+    _ = owners.add(movement.owner)
+    if movement.action is :sell(buyer) { _ = owners.add(buyer) }
+  }
+
+  owners
+}

@@ -3,17 +3,32 @@ import cli
 import glue
 import io
 import system
+import time
+import ./billing { Billing }
+import ./days { Span }
+import ./ledger { Ledger }
 import ./legacy { Legacy }
 import ./rate_card
+import ./statements
+import ./tally
 
 // Works out the rent on tea in the warehouse.
 type Command =
-  | rates  // print the old module's rates
+  | rates                                 // print the old module's rates
+  | statements(ledger: cli.File, Period)  // print what each owner owes
+
+data Period {
+  from: time.Date?,     // the first day to bill, by default the ledger's first
+  through: time.Date?,  // the last day to bill, by default the ledger's last
+}
 
 Command is cli.Cli
+Period is cli.Cli { from as "--from DATE", through as "--through DATE" }
 
 table Exit      | code: u8 {
   success       | 0
+  lots_stopped  | 1
+  invalid_input | 2
   legacy_failed | 3
   output_lost   | 4
 }
@@ -26,9 +41,39 @@ fn print(report: Str) {
   }
 }
 
-fn run(command: Command) {
+fn invalid_input(message: Str) -> Failure { Failure { exit: :invalid_input, message } }
+
+fn Period.span(self, entries: Ledger) -> Span {
+  (earliest, latest) =
+    entries.first_and_last_days() else fail invalid_input("the ledger has no rows")
+  first = @from?.day_number() else earliest
+  last = @through?.day_number() else latest
+  if first > last {
+    dates = "from {days.date(first)} through {days.date(last)}"
+    fail invalid_input("there are no days {dates}, so check --from and --through")
+  }
+
+  Span { start: first, end: last + 1 }
+}
+
+// Bills the ledger in a file, and prints a report of the result.
+fn print_billing<E>(file: cli.File, period: Period, report: fn(Billing) -> Text fails E) -> Exit {
+  text = io.read_text(file.path()) catch e { fail invalid_input("{e}") }
+  tariffs = Legacy.tariffs()
+  entries = ledger.read(text, tariffs) catch e { fail invalid_input("{file}: {e.message}") }
+  billed = billing.bill_lots(entries.lots, period.span(entries))
+  print(report(billed))
+  for stopped in billed.stopped { io.print_error("tea-rent: {stopped.explanation()}") }
+  if billed.stopped.is_empty() { :success } else { :lots_stopped }
+}
+
+fn run(command: Command) -> Exit {
   match command {
-    :rates => print(rate_card.report(Legacy.tariffs()))
+    :rates => {
+      print(rate_card.report(Legacy.tariffs()))
+      :success
+    }
+    :statements(file, period) => print_billing(file, period, statements.report)
   }
 }
 
@@ -38,12 +83,13 @@ fn exit_with(exit: Exit, message: Str) -> u8 {
 
 fn main() -> u8 {
   command = cli.read<Command>("tea-rent") catch e { return cli.report(e) }
-  run(command) catch e {
+  exit = run(command) catch e {
     return match e {
       Failure(failure) => exit_with(failure.exit, failure.message)
+      tally.TooLarge(_) => exit_with(:invalid_input, "the totals are too large to count")
       glue.LibraryError(cause) => exit_with(:legacy_failed, "the old module failed: {cause}")
     }
   }
 
-  Exit.success.code
+  exit.code
 }

@@ -1,8 +1,21 @@
 // These tests run the real main, with the real Python module, on a simulated machine.
-import server/scenarios { CommandResult, run_command }
+import server/scenarios { CommandResult, run_command, write_file }
+
+const example_ledger: [u8] = embed "../examples/ledger.csv"
+const example_statements: [u8] = embed "../examples/statements.txt"
+
+// Runs a scene on a machine whose ledger.csv is the example ledger, followed by these rows.
+fn with_ledger(more_rows: Str, scene: fn()) {
+  contents = concat([example_ledger, more_rows])
+  scenarios.run(main, autostart: false, files: [("ledger.csv", contents)], scene)
+}
+
+fn refused(message: Str) -> CommandResult {
+  CommandResult { exit_code: 2, stderr: "tea-rent: {message}\n" }
+}
 
 test "the rates come from the old module" with scenarios {
-  scenarios.run(main, autostart: false, () => {
+  with_ledger("", () => {
     expect run_command("rates") == CommandResult {
       stdout: """
         Grade  Free days  Grace days  KES a sack-day
@@ -15,5 +28,63 @@ test "the rates come from the old module" with scenarios {
 
         """,
     }
+  })
+}
+
+test "the example's statements" with scenarios {
+  with_ledger("", () => {
+    expect run_command("statements ledger.csv")
+      == CommandResult { stdout: example_statements.utf8_lossy() }
+  })
+}
+
+test "a period includes both of its dates, and doesn't change the tea's age" with scenarios {
+  with_ledger("", () => {
+    expect run_command("statements ledger.csv --from 2026-11-01 --through 2026-11-02").stdout == """
+      Rent from 2026-11-01 through 2026-11-02, in KES
+
+      Statement for Baraka Blenders
+      Lot     From        Through     Sacks  Sack-days  Rate  Amount  Basis
+      K101-A  2026-11-01  2026-11-02     10         20  2.70   54.00  bought on resale
+      Free                                           0          0.00
+      Due                                           20         54.00
+
+      """
+  })
+}
+
+const overdrawn_lot = """
+  2026-09-02,receive,N7,20,Tinderet Estate,,PD
+  2026-09-15,sell,N7,10,Tinderet Estate,Pwani Exports,
+  2026-10-01,collect,N7,11,Pwani Exports,,
+  """
+
+const overdrawn_explanation = "Lot N7 isn't billed: on line 11, "
+  + "Pwani Exports collects 11 sacks of N7, but holds 10 on 2026-10-01.\n"
+
+test "a stopped lot is on its owners' statements, with nothing charged" with scenarios {
+  notice = "Lot N7, with any lots divided from it, isn't billed: its stock doesn't add up.\n"
+  with_ledger(overdrawn_lot, () => {
+    expect run_command("statements ledger.csv") == CommandResult {
+      exit_code: 1,
+      stdout: "{example_statements.utf8_lossy()}{notice}\nStatement for Tinderet Estate\n{notice}",
+      stderr: "tea-rent: {overdrawn_explanation}",
+    }
+  })
+}
+
+test "input that can't be billed prints no statements" with scenarios {
+  with_ledger("2026-09-02,receive,N7,{Int.max_value()},Tinderet Estate,,PD", () => {
+    expect run_command("statements ledger.csv") == refused("the totals are too large to count")
+    expect run_command("statements absent") == refused("\"absent\": no such file or folder")
+    expect run_command("statements ledger.csv --from 2026-11-06") == refused(
+      "there are no days from 2026-11-06 through 2026-11-05, so check --from and --through"
+    )
+
+    write_file("empty", "date,event,lot,sacks,owner,to,grade\n")
+    expect run_command("statements empty") == refused("the ledger has no rows")
+    write_file("typo", concat([example_ledger, "2026-10-01,collect,K110,1,Pwani Exports,,"]))
+    expect run_command("statements typo")
+      == refused("typo: line 9: lot K110 was never received or divided off")
   })
 }

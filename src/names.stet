@@ -9,3 +9,5 @@ fn key(name: Str) -> Text { unicode.name_key(name.words().list().join(" ")) }
 
 // Returns the name as it was first spelled.
 pub fn Names.add(edit self, name: Str) -> Text { @spellings.get_or_insert(key(name), name) }
+
+pub fn in_order(names: [Text]) -> List<Text> { names.sorted_by(name => key(name)) }

@@ -7,6 +7,10 @@ pub data Tally { sack_days: Int = 0, amount: Shillings = 0 }
 // The ledger's numbers are too large to add up.
 pub data TooLarge {}
 
+pub fn sack_days<T>(run: Run<T>) -> Int {
+  run.sacks.checked_mul(run.span.end - run.span.start) else fail TooLarge {}
+}
+
 // Returns what a run is charged at a rate. With no rate, none of its sack-days are charged.
 pub fn charged<T>(run: Run<T>, rate: Rate?) -> Tally {
   claim if succeeds {
@@ -19,9 +23,9 @@ pub fn charged<T>(run: Run<T>, rate: Rate?) -> Tally {
   }
 
   price = rate else return Tally {}
-  sack_days = run.sacks.checked_mul(run.span.end - run.span.start) else fail TooLarge {}
-  cents = sack_days.checked_mul(price.units) else fail TooLarge {}
-  Tally { sack_days, amount: Shillings.units(cents) }
+  count = sack_days(run)
+  cents = count.checked_mul(price.units) else fail TooLarge {}
+  Tally { sack_days: count, amount: Shillings.units(cents) }
 }
 
 pub fn Tally.plus(self, other: Tally) -> Tally {

@@ -86,7 +86,7 @@ fn main() -> u8 {
   exit = run(command) catch e {
     return match e {
       Failure(failure) => exit_with(failure.exit, failure.message)
-      tally.TooLarge(_) => exit_with(:invalid_input, "the totals are too large to count")
+      tally.TotalTooLarge(_) => exit_with(:invalid_input, "the totals are too large to count")
       glue.LibraryError(cause) => exit_with(:legacy_failed, "the old module failed: {cause}")
     }
   }

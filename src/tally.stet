@@ -5,10 +5,10 @@ import ./tariff { Rate, Shillings }
 pub data Tally { sack_days: Int = 0, amount: Shillings = 0 }
 
 // The ledger's numbers are too large to add up.
-pub data TooLarge {}
+pub data TotalTooLarge {}
 
 pub fn sack_days<T>(run: Run<T>) -> Int {
-  run.sacks.checked_mul(run.span.end - run.span.start) else fail TooLarge {}
+  run.sacks.checked_mul(run.span.end - run.span.start) else fail TotalTooLarge {}
 }
 
 // Returns what a run is charged at a rate. With no rate, none of its sack-days are charged.
@@ -24,12 +24,12 @@ pub fn charged<T>(run: Run<T>, rate: Rate?) -> Tally {
 
   price = rate else return Tally {}
   count = sack_days(run)
-  cents = count.checked_mul(price.units) else fail TooLarge {}
+  cents = count.checked_mul(price.units) else fail TotalTooLarge {}
   Tally { sack_days: count, amount: Shillings.units(cents) }
 }
 
 pub fn Tally.plus(self, other: Tally) -> Tally {
-  sack_days = @sack_days.checked_add(other.sack_days) else fail TooLarge {}
-  amount = @amount.checked_add(other.amount) else fail TooLarge {}
+  sack_days = @sack_days.checked_add(other.sack_days) else fail TotalTooLarge {}
+  amount = @amount.checked_add(other.amount) else fail TotalTooLarge {}
   Tally { sack_days, amount }
 }

@@ -9,8 +9,8 @@ expect charged(three_days(5), 2.25) == Tally { sack_days: 15, amount: 33.75 }
 expect charged(three_days(5), none) == Tally {}
 
 test "a total that doesn't fit is a failure" {
-  expect charged(three_days(Int.max_value()), 0.01) fails TooLarge {}
-  expect charged(three_days(Int.max_value() / 3), 0.02) fails TooLarge {}
+  expect charged(three_days(Int.max_value()), 0.01) fails TotalTooLarge {}
+  expect charged(three_days(Int.max_value() / 3), 0.02) fails TotalTooLarge {}
   largest = charged(three_days(Int.max_value() / 3), 0.01)
-  expect largest.plus(largest) fails TooLarge {}
+  expect largest.plus(largest) fails TotalTooLarge {}
 }

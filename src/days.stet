@@ -23,3 +23,9 @@ pub fn date(day: Day) -> time.Date { time.Date.from_day_number(day) }
 pub fn Span.first_date(self) -> time.Date { date(@start) }
 
 pub fn Span.last_date(self) -> time.Date { date(@end - 1) }
+
+// Returns the days that two spans share, or none if there aren't any.
+pub fn Span.overlap(self, other: Span) -> Span? {
+  shared_days = Span { start: max(@start, other.start), end: min(@end, other.end) }
+  if shared_days.start < shared_days.end { shared_days } else { none }
+}

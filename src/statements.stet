@@ -31,7 +31,7 @@ fn itemize(lines: [Run<Terms>]) -> Text {
   ]
   var due = Tally {}, free = Tally {}
   for line in lines {
-    sack_days = tally.sack_days(line)
+    sack_days = tally.sack_days(line.sacks, line.span)
     charge = tally.charged(line, line.detail.rate)
     due = due.plus(charge)
     if line.detail.rate is none { free = free.plus(Tally { sack_days }) }

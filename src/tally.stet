@@ -1,4 +1,6 @@
 // Exact totals of sack-days and their rent. Nothing is ever rounded.
+import ./days { Span }
+import ./lot { Sacks }
 import ./runs { Run }
 import ./tariff { Rate, Shillings }
 
@@ -7,8 +9,8 @@ pub data Tally { sack_days: Int = 0, amount: Shillings = 0 }
 // The ledger's numbers are too large to add up.
 pub data TotalTooLarge {}
 
-pub fn sack_days<T>(run: Run<T>) -> Int {
-  run.sacks.checked_mul(run.span.end - run.span.start) else fail TotalTooLarge {}
+pub fn sack_days(sacks: Sacks, span: Span) -> Int {
+  sacks.checked_mul(span.end - span.start) else fail TotalTooLarge {}
 }
 
 // Returns what a run is charged at a rate. With no rate, none of its sack-days are charged.
@@ -23,13 +25,19 @@ pub fn charged<T>(run: Run<T>, rate: Rate?) -> Tally {
   }
 
   price = rate else return Tally {}
-  count = sack_days(run)
+  count = sack_days(run.sacks, run.span)
   cents = count.checked_mul(price.units) else fail TotalTooLarge {}
   Tally { sack_days: count, amount: Shillings.units(cents) }
 }
 
 pub fn Tally.plus(self, other: Tally) -> Tally {
-  sack_days = @sack_days.checked_add(other.sack_days) else fail TotalTooLarge {}
+  count = @sack_days.checked_add(other.sack_days) else fail TotalTooLarge {}
   amount = @amount.checked_add(other.amount) else fail TotalTooLarge {}
-  Tally { sack_days, amount }
+  Tally { sack_days: count, amount }
+}
+
+pub fn Tally.minus(self, other: Tally) -> Tally {
+  count = @sack_days.checked_sub(other.sack_days) else fail TotalTooLarge {}
+  amount = @amount.checked_sub(other.amount) else fail TotalTooLarge {}
+  Tally { sack_days: count, amount }
 }

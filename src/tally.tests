@@ -1,6 +1,3 @@
-import ./days { Span }
-import ./lot { Sacks }
-
 fn three_days(sacks: Sacks) -> Run<Bool> {
   Run { span: Span { start: 1, end: 4 }, sacks, detail: true }
 }

@@ -1,0 +1,118 @@
+// Sets a lot's old bill beside its new one, and gives a reason for each sack-day that differs.
+// Nothing can be proved of the Python, so an Account is only made once it's been seen to add up.
+import ./billing { Bill }
+import ./days { Span }
+import ./legacy { OldCharge }
+import ./rent { Basis, Terms }
+import ./runs { Run }
+import ./tally { Tally }
+import ./tariff { Rate }
+
+pub type Reason =
+  | collected
+  | moved_to(party: Text, basis: Basis)
+  | moved_from(party: Text, basis: Basis)
+  | aged
+
+// How one party's charge for a sack-day changed. A rate is none if that bill didn't charge them.
+pub data Difference { lot: Text, party: Text, reason: Reason, old_rate: Rate?, new_rate: Rate? }
+
+pub data Item { run: Run<Difference>, change: Tally }
+
+pub data Figures { old_bill: Tally = Tally {}, items: List<Item> = [], new_bill: Tally = Tally {} }
+
+// One party's figures for one received lot.
+pub type Account { pub readonly party: Text, pub readonly figures: Figures }
+  claim adds_up(@figures)
+
+spec fn adds_up(figures: Figures) -> Bool {
+  sack_days = figures.items.sum(item => item.change.sack_days)
+  cents = figures.items.sum(item => item.change.amount.units)
+  figures.old_bill.sack_days + sack_days == figures.new_bill.sack_days
+    and figures.old_bill.amount.units + cents == figures.new_bill.amount.units
+}
+
+// The old bill differs from the new one in a way that no Reason covers.
+pub data Unexplained { lot: Text, party: Text }
+
+fn Account.checked(party: Str, figures: Figures) -> Account? {
+  claim if succeeds { (result is not none) == adds_up(figures) }
+
+  var total = figures.old_bill
+  for item in figures.items { total = total.plus(item.change) }
+  if total == figures.new_bill { Account { party, figures } } else { none }
+}
+
+// Compares the two bills for a sack-day that was really spent in storage.
+fn compare_stored(charge: OldCharge, terms: Terms) -> List<Difference> {
+  repriced = Difference {
+    lot: terms.lot,
+    party: terms.party,
+    reason: :aged,
+    old_rate: charge.rate,
+    new_rate: terms.rate,
+  }
+
+  // The old module has the same free days, so there's no known reason for it to charge for one.
+  if terms.rate is none { return [] }
+  if charge.party == terms.party {
+    return if terms.rate == charge.rate { [] } else { [repriced] }
+  }
+
+  relieved = Reason.moved_to(terms.party, terms.basis)
+  [
+    Difference { ..repriced, party: charge.party, reason: relieved, new_rate: none },
+    Difference { ..repriced, reason: :moved_from(charge.party, terms.basis), old_rate: none },
+  ]
+}
+
+// An old charge is for the whole lot, so it covers the sacks in storage and those that had left.
+fn differences_from(bill: Bill, charge: OldCharge) -> List<Run<Difference>> {
+  var found = List<Run<Difference>>()
+  for line in bill.lines {
+    span = line.span.overlap(charge.span) else continue
+    for detail in compare_stored(charge, line.detail) {
+      found.push(Run { span, sacks: line.sacks, detail })
+    }
+  }
+
+  for parcel in bill.stock.parcels {
+    collected = parcel.collected else continue
+    span = charge.span.overlap(Span { start: collected, end: charge.span.end }) else continue
+    detail = Difference {
+      lot: parcel.lot.latest(),
+      party: charge.party,
+      reason: :collected,
+      old_rate: charge.rate,
+      new_rate: none,
+    }
+
+    found.push(Run { span, sacks: parcel.sacks, detail })
+  }
+
+  found
+}
+
+// Returns an account for each party who is on either bill.
+pub fn explain(bill: Bill, old_charges: [OldCharge]) -> List<Account> {
+  var by_party = Map<Text, Figures>()
+  for charge in old_charges {
+    edit figures = by_party.get_or_insert(charge.party, Figures {})
+    sack_days = tally.sack_days(charge.sacks, charge.span)
+    figures.old_bill = figures.old_bill.plus(Tally { sack_days, amount: charge.amount })
+  }
+
+  for line in bill.lines {
+    edit figures = by_party.get_or_insert(line.detail.party, Figures {})
+    figures.new_bill = figures.new_bill.plus(tally.charged(line, line.detail.rate))
+  }
+
+  for run in runs.merge(old_charges.flat_map(charge => differences_from(bill, charge))) {
+    change = tally.charged(run, run.detail.new_rate).minus(tally.charged(run, run.detail.old_rate))
+    by_party.get_or_insert(run.detail.party, Figures {}).items.push(Item { run, change })
+  }
+
+  by_party.map((party, figures) => {
+    Account.checked(party, figures) else fail Unexplained { lot: bill.lot.receipt.lot, party }
+  })
+}

@@ -1,0 +1,74 @@
+import ./fixtures { lot_with, on }
+import ./legacy { Legacy }
+import ./lot { Movement }
+
+const period = Span { start: 0, end: 50 }
+
+fn explained(movements: [Movement]) -> List<Text> {
+  received = lot_with(movements)
+  accounts = explain(billing.bill_lot(received, period), Legacy.bill(received, period))
+  accounts.flat_map(account => account.figures.items).map(item => {
+    detail = item.run.detail
+    reason = match detail.reason {
+      :collected => "collected"
+      :aged => "aged"
+      :moved_to(party, basis) => "{basis.name}, to {party}"
+      :moved_from(party, basis) => "{basis.name}, from {party}"
+    }
+
+    "{detail.party} {item.change.sack_days} {item.change.amount} {reason}"
+  })
+}
+
+test "a lot that's sold whole and collected soon is billed alike" {
+  expect explained([on(10, "Farm", :sell("Ann"), 40), on(30, "Ann", :collect, 40)]).is_empty()
+}
+
+test "collected sacks come off the bill, at the rate that was charged for them" {
+  expect explained([on(20, "Farm", :collect, 10)])
+    == ["Farm -100 -120.00 collected", "Farm -200 -360.00 collected"]
+}
+
+test "a sale no longer resets the age" {
+  expect explained([on(10, "Farm", :sell("Ann"), 40)]) == ["Ann 0 240.00 aged"]
+}
+
+test "resold sack-days move from one buyer to the next" {
+  expect explained([on(0, "Farm", :sell("Ann"), 40), on(40, "Ann", :sell("Bob"), 5)])
+    == ["Ann -50 -90.00 resold, to Bob", "Bob 50 90.00 resold, from Ann"]
+}
+
+test "sacks that were auctioned later go back to the producer until their own grace ends" {
+  expect explained([on(0, "Farm", :sell("Ann"), 30), on(30, "Farm", :sell("Bob"), 10)]) == [
+    "Farm 160 192.00 unsold, from Ann",
+    "Farm 140 252.00 grace, from Ann",
+    "Ann -160 -192.00 unsold, to Farm",
+    "Ann -140 -252.00 grace, to Farm",
+    "Ann -60 -108.00 bought, to Bob",
+    "Bob 60 108.00 bought, from Ann",
+  ]
+}
+
+test "an old bill that differs for no known reason is refused" {
+  bill = billing.bill_lot(lot_with([]), Span { start: 0, end: 8 })
+  right = OldCharge {
+    party: "Farm",
+    span: Span { start: 7, end: 8 },
+    sacks: 40,
+    rate: 1.20,
+    amount: 48,
+  }
+
+  expect explain(bill, [right]).size == 1
+
+  wrong_bills: List<List<OldCharge>> = [
+    [],
+    [right, right],
+    [OldCharge { ..right, amount: 48.01 }],
+    [OldCharge { ..right, sacks: 20, amount: 24 }],
+    [OldCharge { ..right, span: Span { start: 6, end: 8 }, amount: 96 }],
+  ]
+  for wrong in wrong_bills {
+    expect explain(bill, wrong) fails Unexplained { lot: "K1", party: "Farm" }
+  }
+}

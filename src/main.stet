@@ -5,7 +5,9 @@ import io
 import system
 import time
 import ./billing { Billing }
+import ./comparison
 import ./days { Span }
+import ./differences
 import ./ledger { Ledger }
 import ./legacy { Legacy }
 import ./rate_card
@@ -16,6 +18,7 @@ import ./tally
 type Command =
   | rates                                 // print the old module's rates
   | statements(ledger: cli.File, Period)  // print what each owner owes
+  | compare(ledger: cli.File, Period)     // explain how that differs from the old billing
 
 data Period {
   from: time.Date?,     // the first day to bill, by default the ledger's first
@@ -74,6 +77,7 @@ fn run(command: Command) -> Exit {
       :success
     }
     :statements(file, period) => print_billing(file, period, statements.report)
+    :compare(file, period) => print_billing(file, period, comparison.report)
   }
 }
 
@@ -87,6 +91,10 @@ fn main() -> u8 {
     return match e {
       Failure(failure) => exit_with(failure.exit, failure.message)
       tally.TotalTooLarge(_) => exit_with(:invalid_input, "the totals are too large to count")
+      differences.Unexplained(account) => exit_with(
+        :legacy_failed,
+        "can't explain the old module's bill to {account.party} for lot {account.lot}",
+      )
       glue.LibraryError(cause) => exit_with(:legacy_failed, "the old module failed: {cause}")
     }
   }

@@ -3,6 +3,7 @@ import server/scenarios { CommandResult, run_command, write_file }
 
 const example_ledger: [u8] = embed "../examples/ledger.csv"
 const example_statements: [u8] = embed "../examples/statements.txt"
+const example_comparison: [u8] = embed "../examples/comparison.txt"
 
 // Runs a scene on a machine whose ledger.csv is the example ledger, followed by these rows.
 fn with_ledger(more_rows: Str, scene: fn()) {
@@ -86,5 +87,51 @@ test "input that can't be billed prints no statements" with scenarios {
     write_file("typo", concat([example_ledger, "2026-10-01,collect,K110,1,Pwani Exports,,"]))
     expect run_command("statements typo")
       == refused("typo: line 9: lot K110 was never received or divided off")
+  })
+}
+
+test "the example's comparison" with scenarios {
+  with_ledger("", () => {
+    expect run_command("compare ledger.csv")
+      == CommandResult { stdout: example_comparison.utf8_lossy() }
+  })
+}
+
+test "a stopped lot is left out of both sides of the comparison" with scenarios {
+  notice = "Lot N7 is left out of both: its stock doesn't add up.\n"
+  with_ledger(overdrawn_lot, () => {
+    expect run_command("compare ledger.csv") == CommandResult {
+      exit_code: 1,
+      stdout: example_comparison.utf8_lossy().replace("KES\n", "KES\n{notice}"),
+      stderr: "tea-rent: {overdrawn_explanation}",
+    }
+  })
+}
+
+test "an owner's lots are added up, apart for each role" with scenarios {
+  rows = """
+    2026-10-29,receive,P1,10,Pwani Exports,,PD
+    2026-10-28,receive,P2,1,Pwani Exports,,BMF
+    """
+  with_ledger(rows, () => {
+    printed = run_command("compare ledger.csv").stdout
+    expect printed.lines()[4..10].map(line => line.words().list().join(" ")) == [
+      "Producers 852 1,019.60 852 1,019.60 0 0.00",
+      "Kericho Hills 840 1,008.00 840 1,008.00 0 0.00",
+      "Pwani Exports 12 11.60 12 11.60 0 0.00",
+      "Buyers 1,480 2,280.00 700 1,257.00 -780 -1,023.00",
+      "Baraka Blenders 0 0.00 260 513.00 +260 +513.00",
+      "Pwani Exports 1,480 2,280.00 440 744.00 -1,040 -1,536.00",
+    ]
+  })
+}
+
+test "a comparison that doesn't add up isn't printed" with scenarios {
+  Legacy.bill.answer_next([])
+  with_ledger("", () => {
+    expect run_command("compare ledger.csv") == CommandResult {
+      exit_code: 3,
+      stderr: "tea-rent: can't explain the old module's bill to Kericho Hills for lot K101\n",
+    }
   })
 }

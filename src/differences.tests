@@ -1,4 +1,4 @@
-import ./fixtures { lot_with, on }
+import ./fixtures { lot_with, on, short_reason }
 import ./legacy { Legacy }
 import ./lot { Movement }
 
@@ -9,14 +9,7 @@ fn explained(movements: [Movement]) -> List<Text> {
   accounts = explain(billing.bill_lot(received, period), Legacy.bill(received, period))
   accounts.flat_map(account => account.figures.items).map(item => {
     detail = item.run.detail
-    reason = match detail.reason {
-      :collected => "collected"
-      :aged => "aged"
-      :moved_to(party, basis) => "{basis.name}, to {party}"
-      :moved_from(party, basis) => "{basis.name}, from {party}"
-    }
-
-    "{detail.party} {item.change.sack_days} {item.change.amount} {reason}"
+    "{detail.party} {item.change.sack_days} {item.change.amount} {short_reason(detail.reason)}"
   })
 }
 

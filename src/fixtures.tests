@@ -1,5 +1,6 @@
 // Values that several modules' tests share.
 import ./days { Day }
+import ./differences { Reason }
 import ./lot { Action, Lot, Movement, Receipt, Sacks }
 import ./stock { Stock }
 import ./tariff { Band, Tariff }
@@ -21,3 +22,12 @@ pub fn lot_with(movements: [Movement]) -> Lot {
 }
 
 pub fn stock_after(movements: [Movement]) -> Stock { Stock.after(lot_with([]).receipt, movements) }
+
+pub fn short_reason(reason: Reason) -> Text {
+  match reason {
+    :collected => "collected"
+    :aged => "aged"
+    :moved_to(party, basis) => "{basis.name}, to {party}"
+    :moved_from(party, basis) => "{basis.name}, from {party}"
+  }
+}

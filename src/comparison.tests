@@ -134,7 +134,7 @@ fn modeled(steps: [Step], first_billed: Int) -> Model {
 
 fn bill_csv(text: Str, first_billed: Int) -> Billing {
   period = Span { start: first_billed, end: last_day + 1 }
-  billing.bill_lots(ledger.read(text, Legacy.tariffs()).lots, period)
+  billing.bill_lots(ledger.read(text, legacy.tariffs()).lots, period)
 }
 
 fn each_sack_day<T>(listed: [runs.Run<T>], describe: fn(T) -> Text) -> List<Text> {

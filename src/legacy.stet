@@ -10,9 +10,21 @@ pub data OldCharge { party: Text, span: Span, sacks: Sacks, rate: Rate, amount: 
   where span.start < span.end
 
 pub port Legacy {
-  // Returns the tariff for each grade.
-  tariffs() readonly -> Map<Text, Tariff> fails glue.LibraryError | TotalTooLarge
+  // With `within`, a rate card that breaks Tariff's rules is :malformed, and not a panic.
+  tariffs() readonly within forever -> ok(Map<Text, Tariff>) | failed(glue.LibraryError)
 
   // Returns what the old billing charges for a lot during a period.
   bill(lot: Lot, period: Span) readonly -> List<OldCharge> fails glue.LibraryError | TotalTooLarge
+}
+
+// Returns the tariff for each grade.
+pub fn tariffs() -> Map<Text, Tariff> {
+  match Legacy.tariffs() {
+    :ok(by_grade) => by_grade
+    :failed(cause) => fail cause
+    :malformed => fail glue.LibraryError {
+      message: "each grade needs rates above 0, for ages that rise from 0, and no days may be negative",
+    }
+    :canceled | :timed_out => fail glue.LibraryError { message: "it gave no answer" }
+  }
 }

@@ -9,7 +9,7 @@ import ./comparison
 import ./days { Span }
 import ./differences
 import ./ledger { Ledger }
-import ./legacy { Legacy }
+import ./legacy
 import ./rate_card
 import ./statements
 import ./tally
@@ -62,7 +62,7 @@ fn Period.span(self, entries: Ledger) -> Span {
 // Bills the ledger in a file, and prints a report of the result.
 fn print_billing<E>(file: cli.File, period: Period, report: fn(Billing) -> Text fails E) -> Exit {
   text = io.read_text(file.path()) catch e { fail invalid_input("{e}") }
-  tariffs = Legacy.tariffs()
+  tariffs = legacy.tariffs()
   entries = ledger.read(text, tariffs) catch e { fail invalid_input("{file}: {e.message}") }
   billed = billing.bill_lots(entries.lots, period.span(entries))
   print(report(billed))
@@ -73,7 +73,7 @@ fn print_billing<E>(file: cli.File, period: Period, report: fn(Billing) -> Text 
 fn run(command: Command) -> Exit {
   match command {
     :rates => {
-      print(rate_card.report(Legacy.tariffs()))
+      print(rate_card.report(legacy.tariffs()))
       :success
     }
     :statements(file, period) => print_billing(file, period, statements.report)

@@ -1,5 +1,6 @@
 // These tests run the real main, with the real Python module, on a simulated machine.
 import server/scenarios { CommandResult, run_command, write_file }
+import ./legacy { Legacy }
 
 const example_ledger: [u8] = embed "../examples/ledger.csv"
 const example_statements: [u8] = embed "../examples/statements.txt"
@@ -133,5 +134,14 @@ test "a comparison that doesn't add up isn't printed" with scenarios {
       exit_code: 3,
       stderr: "tea-rent: can't explain the old module's bill to Kericho Hills for lot K101\n",
     }
+  })
+}
+
+test "a rate card that makes no sense is reported" with scenarios {
+  Legacy.tariffs.answer_next(:malformed)
+  with_ledger("", () => {
+    outcome = run_command("statements ledger.csv")
+    expect outcome.exit_code == 3 and outcome.stdout == ""
+    expect outcome.stderr.starts_with("tea-rent: the old module failed: each grade needs rates")
   })
 }

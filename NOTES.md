@@ -17,3 +17,15 @@ SPEC.md is a short brief, so these were decided here. Each changes who pays what
 5. Selling, dividing and collecting never make or lose a sack.
 6. A collection larger than the owner's remaining stock stops that lot from being billed, and no other lot.
 7. Every difference is explained: my old bill plus the listed differences is my new bill, to the sack-day and to the cent.
+
+## Other rules
+- A day goes by how things stand at its close. The day of arrival is a day in storage, at age 0, and the day of collection isn't. The day of the auction is the first day of grace.
+- Rows take effect in date order, and those of one day in the file's order, except that a lot's receipt always comes first.
+- When an owner moves only some of their sacks in a lot, those that were auctioned first go first, and unsold ones last.
+- Selling or dividing off more than the owner holds stops a lot as a collection does. So does a row dated before the lot arrived or was divided off. Only a lot's first such row is reported.
+- A stopped lot is named on the statement of each of its owners, and is left out of both sides of the comparison.
+- The whole ledger is refused if it has no rows, or if a row can't be read, has an unknown grade, sells to the seller, creates a lot number a second time or names one that's never created.
+- Names and lot numbers that differ only in case or spacing are the same, and are printed as they were first spelled.
+- Other columns are ignored, and so is `grade` on any row but a receipt.
+- In the comparison, an owner is a producer for the lots that they delivered, even if they buy some back, and a buyer for the rest.
+- The comparison counts only charged sack-days. Where just the rate differs, the change in sack-days is 0, and the reason says how many were repriced.

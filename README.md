@@ -1,6 +1,64 @@
 # tea-rent
 
-Works out the rent on tea in a Mombasa warehouse, at the rates in an older Python module, legacy/godown.py.
+Works out what producers and buyers owe for tea in a Mombasa warehouse, and explains how that differs from the old billing.
+
+The old Python module, legacy/godown.py, charges for a whole lot until its last sack leaves. It passes all of the rent to the first buyer, and starts that buyer at the lowest rate. This command takes its rates from that module, but bills each sack for each day, through partial collections, divisions and resales, at rates that rise with the tea's age.
+
+## Running it
+
+Building needs Python 3.11 or later and a C compiler. Keep tmp/main.foreign beside the program, and build again after changing the rates.
 
     stet build
     tmp/main rates
+    tmp/main statements examples/ledger.csv
+    tmp/main compare examples/ledger.csv
+    tmp/main statements examples/ledger.csv --from 2026-10-01 --through 2026-10-31
+
+`statements` prints [a statement for each owner](examples/statements.txt). `compare` prints this summary, and then leads from each owner's old bill to their new one, with [the dates, sack-days and reason for every difference](examples/comparison.txt).
+
+                             Old       Old        New       New  Change in     Change
+                       sack-days      rent  sack-days      rent  sack-days    in rent
+    Producers                840  1,008.00        840  1,008.00          0       0.00
+      Kericho Hills          840  1,008.00        840  1,008.00          0       0.00
+    Buyers                 1,480  2,280.00        700  1,257.00       -780  -1,023.00
+      Baraka Blenders          0      0.00        260    513.00       +260    +513.00
+      Pwani Exports        1,480  2,280.00        440    744.00     -1,040  -1,536.00
+    Everyone               2,320  3,288.00      1,540  2,265.00       -780  -1,023.00
+
+The period includes both of its dates. By default it runs from the ledger's earliest date through its latest.
+
+## The ledger
+
+It's a CSV file with the columns `date,event,lot,sacks,owner,to,grade`, like [this example](examples/ledger.csv). Dates are written as 2026-09-01.
+
+| `event` | `owner` | `to` | `grade` |
+|-|-|-|-|
+| `receive` | the producer | | one that `rates` lists |
+| `sell` | the seller | the buyer | |
+| `divide` | whose sacks they are | the new lot's number | |
+| `collect` | whose sacks they are | | |
+
+A lot's first 7 days are free. A sack's first sale is its auction, and its producer goes on paying for 14 days of grace. After that, each day falls to whoever owns the sack.
+
+A collection larger than the owner's remaining stock stops that lot from being billed, together with all that came from the same receipt. The other lots are still billed, and standard error names the row.
+
+| Exit code | Meaning |
+|-|-|
+| 0 | Every lot was billed. |
+| 1 | The report was printed, but some lots were stopped. |
+| 2 | The command line or the ledger is invalid, or its totals are too large to count. |
+| 3 | The old module failed, or its bill couldn't be explained. |
+| 4 | The report couldn't be written. |
+
+## What's proved and what's tested
+
+Proved, for any rates:
+- Selling, dividing and collecting never make or lose a sack. Each takes exactly its sacks from the owner's stock, gives them to the buyer or the new lot if there is one, and changes nobody else's.
+- A lot isn't billed if any of its rows takes more than the owner has left.
+- Given a sack's history, each of its days in storage during the period is listed exactly once, as free or charged to one party, and no other day is listed.
+- That day's rate goes by the time since the tea arrived, whatever sales and divisions it has been through.
+- The producer pays until the grace period ends, and from then on the owner that the history gives for that day.
+
+Checked on every comparison: for each owner and lot, the old bill plus the listed differences is the new bill, in sack-days and in cents. If it isn't, nothing is printed.
+
+Only tested: the Python; reading the ledger; choosing which sacks move, dating their histories and looking up a day's owner; that a sound lot is never stopped; adding the days up into reports; and the reason given for each difference. Generated ledgers are compared with a model that walks the warehouse one sack and one day at a time. A ledger of 50,000 lots and 350,000 rows takes about 4 seconds and 400 MB to compare.

@@ -61,4 +61,4 @@ Proved, for any rates:
 
 Checked on every comparison: for each owner and lot, the old bill plus the listed differences is the new bill, in sack-days and in cents. If it isn't, nothing is printed.
 
-Only tested: the Python; reading the ledger; choosing which sacks move, dating their histories and looking up a day's owner; that a sound lot is never stopped; adding the days up into reports; and the reason given for each difference. Generated ledgers are compared with a model that walks the warehouse one sack and one day at a time. A ledger of 50,000 lots and 350,000 rows takes about 4 seconds and 400 MB to compare.
+Only tested: the Python; reading the ledger; choosing which sacks move, dating their histories and looking up who holds a sack; that a sound lot is never stopped; adding the days up into reports; and the reason given for each difference. Generated ledgers are compared with a model that walks the warehouse one sack and one day at a time. A ledger of 50,000 lots and 350,000 rows takes about 4 seconds and 400 MB to compare.

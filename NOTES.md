@@ -7,6 +7,7 @@ SPEC.md is a short brief, so these were decided here. Each changes who pays what
 - **Does a resale have a grace period of its own?** No, or a chain of resales could put off a buyer's rent for ever. Rent passes on the day of the resale, or when the auction's grace period ends if that's later.
 - **How much does too large a collection stop?** The lot as it was received, with every lot divided from it, for every owner and every period, even one that ends before the collection. The row that's wrong or missing could be any earlier one.
 - **What does the old billing do, besides charging for a whole lot until its last sack leaves?** It passes the whole lot to the first buyer, ignores later sales, and counts that buyer's rates from the sale and not from the arrival.
+- **Can two owners' names differ only by a space?** No. `Tea Co` and `TeaCo` share one statement, and so would `Jo Ann` and `Joann`, who need telling apart in some other way.
 - **What are the real rates?** The brief gives none. The rates, the 7 free days and the 14 days of grace in legacy/godown.py are invented.
 
 ## Rules that must always hold
@@ -25,7 +26,7 @@ SPEC.md is a short brief, so these were decided here. Each changes who pays what
 - Selling or dividing off more than the owner holds stops a lot as a collection does. So does a row dated before the lot arrived or was divided off. Only a lot's first such row is reported.
 - A stopped lot is named on the statement of each of its owners, and is left out of both sides of the comparison.
 - The whole ledger is refused if it has no rows, or if a row can't be read, has an unknown grade, sells to the seller, creates a lot number a second time or names one that's never created.
-- Names and lot numbers that differ only in case or spacing are the same, and are printed as they were first spelled.
+- Names and lot numbers that differ only in case or spacing are the same, and are printed as they were first spelled in the file. Spacing is any number of spaces, before, after or inside, no-break and other Unicode spaces included: `K 101` is `K101`. Punctuation and accents count, so `K-101` is another lot. A tab or a line break inside a name is refused.
 - Other columns are ignored, and so is `grade` on any row but a receipt.
 - In the comparison, an owner is a producer for the lots that they delivered, even if they buy some back, and a buyer for the rest.
 - The comparison counts only charged sack-days. Where just the rate differs, the change in sack-days is 0, and the reason says how many were repriced.

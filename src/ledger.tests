@@ -31,9 +31,19 @@ test "a spreadsheet's habits and a clerk's spellings are accepted" {
     == [Movement { line: 4, day: 1, lot: "K1", owner: "Tea, Ltd", sacks: 4, action: :sell("Ann") }]
 }
 
+test "a space inside a lot number or a name is ignored, and the first spelling is kept" {
+  rows = "1970-01-02,receive,K 101,5,Tea Co,,BP1\n1970-01-03,collect,K101,5,TeaCo,,"
+  expect read_leaf(opening + rows).lots[1].movements
+    == [Movement { line: 4, day: 2, lot: "K 101", owner: "Tea Co", sacks: 5, action: :collect }]
+  expect refusal("1970-01-02,sell,K1,1,Farm,Fa rm,")
+    == "line 3: Farm is both the seller and the buyer"
+  expect refusal("1970-01-02,collect,K\t1,1,Farm,,") == "line 3: `lot` has a control character"
+}
+
 test "a lot number is created exactly once" {
   taken = "line 3: lot K1 was already created on line 2"
   expect refusal("1970-01-02,receive,k1,1,Ann,,BP1") == taken
+  expect refusal("1970-01-02,receive,K 1,1,Ann,,BP1") == taken
   expect refusal("1970-01-02,divide,K1,1,Farm,K1,") == taken
   unknown = "line 3: lot X was never received or divided off"
   expect refusal("1970-01-02,collect,X,1,Farm,,") == unknown

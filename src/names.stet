@@ -5,9 +5,13 @@ pub type Names { spellings: Map<Text, Text> }
 
 pub fn Names.new() -> Names { Names { spellings: Map() } }
 
-fn key(name: Str) -> Text { unicode.name_key(name.words().list().join(" ")) }
+// Every space is ignored, wherever it is, so "K 101" is "K101".
+fn key(name: Str) -> Text { unicode.name_key(unicode.words(name).join("")) }
 
 // Returns the name as it was first spelled.
 pub fn Names.add(edit self, name: Str) -> Text { @spellings.get_or_insert(key(name), name) }
 
-pub fn in_order(names: [Text]) -> List<Text> { names.sorted_by(name => key(name)) }
+// Sorts word by word, so "Tea Traders" comes before "Teapot".
+pub fn in_order(names: [Text]) -> List<Text> {
+  names.sorted_by(name => unicode.name_key(unicode.words(name).join(" ")))
+}

@@ -1,15 +1,7 @@
 // Runs generated ledgers through the program and through the model.
-import ./days { Span }
-import ./fixtures { short_reason }
-import ./ledger
-import ./model { Model, Party, Position, Season, Wait }
+import ./fixtures { bill_as_in, short_reason }
+import ./model { Model, Position, Season, Wait }
 import ./runs
-import ./statements
-
-fn bill_as_in(expected: Model) -> Billing {
-  period = Span { start: expected.first_day, end: expected.last_day + 1 }
-  billing.bill_lots(ledger.read(expected.csv, legacy.tariffs()).lots, period)
-}
 
 fn each_sack_day<T>(listed: [runs.Run<T>], describe: fn(T) -> Text) -> List<Text> {
   var entries = List<Text>()
@@ -34,14 +26,6 @@ test "each sack-day is billed as in the model" (season: Season) {
     == stored
       .map(sack => "{sack.day} {sack.lot} {sack.payer.name} {sack.cents} {sack.basis}")
       .sorted()
-
-  printed_cents = statements.report(billed)
-    .lines()
-    .filter(line => line.starts_with("Due"))
-    .filter_map(line => line.words().last()?.replace(",", "").replace(".", "").to_int())
-  by_payer = Party.all.map(party => stored.filter(sack => sack.payer == party))
-  expect printed_cents
-    == by_payer.filter(sacks => not sacks.is_empty()).map(sacks => sacks.sum(sack => sack.cents))
 }
 
 test "each sack-day that differs has the model's reason" (season: Season) {

@@ -1,7 +1,12 @@
 // Values that several modules' tests share.
-import ./days { Day }
+import time
+import ./billing { Billing }
+import ./days { Day, Span }
 import ./differences { Reason }
+import ./ledger
+import ./legacy
 import ./lot { Action, Lot, Movement, Receipt, Sacks }
+import ./model { Model }
 import ./stock { Stock }
 import ./tariff { Band, Tariff }
 
@@ -30,4 +35,25 @@ pub fn short_reason(reason: Reason) -> Text {
     :moved_to(party, basis) => "{basis.name}, to {party}"
     :moved_from(party, basis) => "{basis.name}, from {party}"
   }
+}
+
+// Runs a model's ledger through the program, for the model's period.
+pub fn bill_as_in(expected: Model) -> Billing {
+  period = Span { start: expected.first_day, end: expected.last_day + 1 }
+  billing.bill_lots(ledger.read(expected.csv, legacy.tariffs()).lots, period)
+}
+
+// Splits a line of a printed table into its cells, leaving out the empty ones.
+pub fn printed_cells(line: Str) -> List<Text> {
+  line.split_text("  ").filter(cell => not cell.is_blank()).map(cell => "{cell.trim()}")
+}
+
+// Reads a printed count, or an amount as cents. "-" and "free" are rates of 0.
+pub fn printed_number(cell: Str) -> Int {
+  if cell == "-" or cell == "free" { return 0 }
+  cell.replace(",", "").replace(".", "").to_int() else panic("a number is printed here")
+}
+
+pub fn printed_day(cell: Str) -> Int {
+  time.Date.parse(cell)?.day_number() else panic("a date is printed here")
 }

@@ -1,6 +1,8 @@
 // These tests run the real main, with the real Python module, on a simulated machine.
 import server/scenarios { CommandResult, run_command, write_file }
+import ./fixtures { bill_as_in, printed_number }
 import ./legacy { Legacy }
+import ./model { Model, Season }
 
 const example_ledger: [u8] = embed "../examples/ledger.csv"
 const example_statements: [u8] = embed "../examples/statements.txt"
@@ -143,5 +145,38 @@ test "a rate card that makes no sense is reported" with scenarios {
     outcome = run_command("statements ledger.csv")
     expect outcome.exit_code == 3 and outcome.stdout == ""
     expect outcome.stderr.starts_with("tea-rent: the old module failed: each grade needs rates")
+  })
+}
+
+// The reports themselves are set beside the model in statements.tests and comparison.tests.
+test "a generated ledger has the model's period, exit code and faulty rows" (season: Season)
+    with scenarios {
+  expected = Model(season)
+  billed = bill_as_in(expected)
+  var options = ""
+  if season.from is some(day) { options.add(" --from {model.date(day)}") }
+  if season.through is some(day) { options.add(" --through {model.date(day)}") }
+
+  scenarios.run(main, autostart: false, files: [("ledger.csv", copy expected.csv.bytes)], () => {
+    outcome = run_command("statements ledger.csv{options}")
+    if expected.first_day > expected.last_day {
+      expect outcome.exit_code == 2 and outcome.stdout == ""
+      return
+    }
+
+    expect outcome.stdout == statements.report(billed)
+    expect outcome.exit_code == if expected.stopped_lots().is_empty() { 0 } else { 1 }
+    expect run_command("compare ledger.csv{options}")
+      == CommandResult { ..outcome, stdout: comparison.report(billed) }
+
+    complaints = outcome.stderr.lines().sorted()
+    expect complaints.size == expected.stopped_lots().size
+    for position, lot in expected.stopped_lots() {
+      fault = lot.fault else panic("the lot was stopped")
+      line = printed_number(complaints[position].words().get(7) else "")
+      expect complaints[position].starts_with("tea-rent: Lot {lot.number} isn't billed: on line")
+      expect expected.csv.lines()[line - 1] == fault.row.text
+      expect complaints[position].ends_with("holds {fault.held} on {model.date(fault.row.day)}.")
+    }
   })
 }

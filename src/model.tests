@@ -57,6 +57,7 @@ pub data ModelLot {
   day: Int,
   first_sale: (Int, Party)? = none,
   rows: List<Row>,
+  owners: Set<Party> = Set(),
   fault: Fault? = none,
   stored: List<Stored> = [],
   changed: List<Changed> = [],
@@ -66,6 +67,11 @@ pub data ModelLot {
 pub data Model { csv: Text, first_day: Int, last_day: Int, lots: List<ModelLot> }
 
 pub fn date(day: Int) -> Text { time.Date.from_day_number(day).text() }
+
+pub fn shillings(cents: Int) -> Text {
+  sign: Str = if cents < 0 { "-" } else { "" }
+  "{sign}{(cents.abs() / 100).with_commas()}.{(cents.abs() % 100).zero_pad(2)}"
+}
 
 table cents_at(grade: Grade, age: Int) -> Int {
   :leaf      | 0..=29  => 120
@@ -91,6 +97,8 @@ fn ModelLot.write_row(edit self, day: Int, sack: Sack, count: Int, deed: Deed) -
   text = "{date(day)},{event},{sack.lot},{count},{sack.owner.name},{to},"
   row = Row { day, turn: "{@number} {day}", text }
   @rows.push(row)
+  _ = @owners.add(sack.owner)
+  if deed is :sell(buyer) { _ = @owners.add(buyer) }
   row
 }
 
@@ -188,6 +196,7 @@ fn ModelLot.new(number: Str, delivery: Delivery) -> ModelLot {
   text = "{date(day)},receive,{number},{count},{whole.owner.name},,{delivery.grade.code}"
   rows: List<Row> = [Row { day, turn: number, text }]
   var lot = ModelLot { number, delivery, sacks: List.filled(count, whole), day, rows }
+  _ = lot.owners.add(delivery.producer)
   if delivery.mistake is some(:before_arrival) {
     lot.fault = Fault { row: lot.write_row(day - 1, whole, 1, :collect), held: 0 }
   }

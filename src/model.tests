@@ -41,6 +41,8 @@ pub data Season { deliveries: Deliveries, shuffle: Int, from: Date?, through: Da
 // One sack on one day. Cents are 0 where nothing is charged.
 pub data Stored { day: Int, lot: Text, payer: Party, cents: Int, basis: Text }
 
+pub data OldCharge { day: Int, payer: Party, cents: Int }
+
 pub data Changed { day: Int, lot: Text, party: Party, old_cents: Int, cents: Int, reason: Text }
 
 // Rows with the same `turn` have to stay in the order that they were written.
@@ -60,6 +62,7 @@ pub data ModelLot {
   owners: Set<Party> = Set(),
   fault: Fault? = none,
   stored: List<Stored> = [],
+  old_charges: List<OldCharge> = [],
   changed: List<Changed> = [],
 }
 
@@ -71,6 +74,13 @@ pub fn date(day: Int) -> Text { time.Date.from_day_number(day).text() }
 pub fn shillings(cents: Int) -> Text {
   sign: Str = if cents < 0 { "-" } else { "" }
   "{sign}{(cents.abs() / 100).with_commas()}.{(cents.abs() % 100).zero_pad(2)}"
+}
+
+pub table basis_words(basis: Str) -> Str {
+  "unsold" => "before auction"
+  "grace"  => "grace period"
+  "bought" => "bought at auction"
+  else     => "bought on resale"
 }
 
 table cents_at(grade: Grade, age: Int) -> Int {
@@ -167,6 +177,7 @@ fn ModelLot.charge_sack(edit self, sack: Sack) {
 
   if age < 7 { return }
 
+  @old_charges.push(OldCharge { day: @day, payer: old_payer, cents: old_cents })
   change = Changed { day: @day, lot: sack.lot, party: old_payer, old_cents, cents, reason: "aged" }
   if not sack.is_here {
     @changed.push(Changed { ..change, cents: 0, reason: "collected" })
@@ -237,6 +248,7 @@ pub fn Model.new(season: Season) -> Model {
   for edit lot in lots {
     lot.wait_until(last_day + 1)
     lot.stored.retain(entry => first_day <= entry.day <= last_day)
+    lot.old_charges.retain(entry => first_day <= entry.day <= last_day)
     lot.changed.retain(entry => first_day <= entry.day <= last_day)
   }
 

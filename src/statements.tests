@@ -1,13 +1,6 @@
 // Reads the printed statements for generated ledgers back, and sets them beside the model.
 import ./fixtures { bill_as_in, printed_cells, printed_day, printed_number }
-import ./model { Model, Party, Season, Stored }
-
-table basis_words(basis: Str) -> Str {
-  "unsold" => "before auction"
-  "grace"  => "grace period"
-  "bought" => "bought at auction"
-  else     => "bought on resale"
-}
+import ./model { Model, Party, Season, Stored, basis_words }
 
 // Checks a printed line's arithmetic, and returns an entry for each of its sack-days.
 fn read_line(line: Str) -> List<Text> {

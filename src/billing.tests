@@ -1,4 +1,5 @@
 import ./fixtures { lot_with, on }
+import ./lot { Action }
 
 const period = Span { start: 7, end: 20 }
 
@@ -16,4 +17,11 @@ test "too large a collection from a part stops its whole lot, whatever its date,
   expect billing.bills == [bill_lot(sound, period)]
   expect billing.stopped
     == [Stopped { lot: faulty, shortfall: Shortfall { movement: collection, held: 10 } }]
+}
+
+test "a stopped lot's explanation says what its row tried to do" {
+  (action, verb) = each((Action.sell("Ann"), "sells"), (Action.divide("K1-A"), "divides off"))
+  billing = bill_lots([lot_with([on(1, "Farm", action, 41)])], period)
+  expect billing.stopped[0].explanation()
+    == "Lot K1 isn't billed: on line 0, Farm {verb} 41 sacks of K1, but holds 40 on 1970-01-02."
 }

@@ -1,6 +1,6 @@
 // Runs generated ledgers through the program and through the model.
 import ./fixtures { bill_as_in, printed_cells, printed_day, printed_number, short_reason }
-import ./model { Changed, Model, Party, Position, Season, Wait }
+import ./model { Changed, Draw, Model, Party, Position, Wait }
 import ./runs
 
 fn each_sack_day<T>(listed: [runs.Run<T>], describe: fn(T) -> Text) -> List<Text> {
@@ -14,8 +14,8 @@ fn each_sack_day<T>(listed: [runs.Run<T>], describe: fn(T) -> Text) -> List<Text
   entries.sorted()
 }
 
-test "each sack-day is billed as in the model" (season: Season) {
-  expected = Model(season)
+test "each sack-day is billed as in the model" (draw: Draw) {
+  expected = Model(draw.season())
   billed = bill_as_in(expected)
   stored = expected.sound_lots().flat_map(lot => lot.stored)
   listed = each_sack_day(billed.bills.flat_map(bill => bill.lines), terms => {
@@ -28,8 +28,8 @@ test "each sack-day is billed as in the model" (season: Season) {
       .sorted()
 }
 
-test "each sack-day that differs has the model's reason" (season: Season) {
-  expected = Model(season)
+test "each sack-day that differs has the model's reason" (draw: Draw) {
+  expected = Model(draw.season())
   compared = compare(bill_as_in(expected))
   everyone = compared.producers.values() + compared.buyers.values()
   listed = everyone.flat_map(figures => figures.items.map(item => item.run))
@@ -48,12 +48,12 @@ test "each sack-day that differs has the model's reason" (season: Season) {
 }
 
 test "collecting one sack too many stops its lot, and no other" (
-  season: Season,
+  draw: Draw,
   sack: Position,
   late: Wait,
 ) {
-  var faulty = season
-  before_step = min(late, season.deliveries[0].steps.size)
+  var faulty = draw.season()
+  before_step = min(late, faulty.deliveries[0].steps.size)
   faulty.deliveries[0].mistake = :too_many(before_step, sack, :collect)
   expected = Model(faulty)
   billed = bill_as_in(expected)
@@ -112,8 +112,8 @@ fn printed_words(line: Str) -> Text { printed_cells(line).join("|") }
 
 const sides: List<(Text, Text)> = [("Producers", "producer"), ("Buyers", "buyer")]
 
-test "the printed summary has the model's totals, and names the lots left out" (season: Season) {
-  expected = Model(season)
+test "the printed summary has the model's totals, and names the lots left out" (draw: Draw) {
+  expected = Model(draw.season())
   sections = report(bill_as_in(expected)).split_text("\n\n").list()
   heading = sections[0].lines()
   dates = "{model.date(expected.first_day)} through {model.date(expected.last_day)}"
@@ -167,8 +167,8 @@ fn read_difference(line: Str) -> List<Text> {
   entries
 }
 
-test "what's printed leads from each owner's old bill to their new one" (season: Season) {
-  expected = Model(season)
+test "what's printed leads from each owner's old bill to their new one" (draw: Draw) {
+  expected = Model(draw.season())
   var sections = report(bill_as_in(expected)).split_text("\n\n").list()[2..].reversed()
   for (_, role) in sides {
     for party in Party.all {

@@ -2,7 +2,7 @@
 import server/scenarios { CommandResult, run_command, write_file }
 import ./fixtures { bill_as_in, printed_number }
 import ./legacy { Legacy }
-import ./model { Model, Season }
+import ./model { Draw, Model }
 
 const example_ledger: [u8] = embed "../examples/ledger.csv"
 const example_statements: [u8] = embed "../examples/statements.txt"
@@ -149,8 +149,9 @@ test "a rate card that makes no sense is reported" with scenarios {
 }
 
 // The reports themselves are set beside the model in statements.tests and comparison.tests.
-test "a generated ledger has the model's period, exit code and faulty rows" (season: Season)
+test "a generated ledger has the model's period, exit code and faulty rows" (draw: Draw)
     with scenarios {
+  season = draw.season()
   expected = Model(season)
   billed = bill_as_in(expected)
   var options = ""

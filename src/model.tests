@@ -38,6 +38,10 @@ pub type Deliveries = List<Delivery> where 1 <= it.size <= 4
 // `shuffle` orders the ledger's rows. Without a date, the period goes to the first or the last row.
 pub data Season { deliveries: Deliveries, shuffle: Int, from: Date?, through: Date? }
 
+// Generated seasons shrink well, but most are small and quiet, so half are drawn evenly from a
+// seed.
+pub type Draw = generated(Season) | busy(seed: u32)
+
 // One sack on one day. Cents are 0 where nothing is charged.
 pub data Stored { day: Int, lot: Text, payer: Party, cents: Int, basis: Text }
 
@@ -236,6 +240,58 @@ fn shuffled_csv(rows: [Row], seed: Int) -> Text {
   }
 
   csv
+}
+
+fn busy_deed(edit rng: random.Rng) -> Deed {
+  match rng.below(4) {
+    0 => :divide
+    1 => :collect
+    else => :sell(Party.all[rng.below(4)])
+  }
+}
+
+fn busy_delivery(edit rng: random.Rng) -> Delivery {
+  var steps = List<Step>()
+  for _ in 0..rng.below(14) {
+    // Rows often share a day, where only the file gives their order.
+    wait: Wait = if rng.below(3) == 0 { 0 } else { rng.below(17) }
+    steps.push(Step {
+      wait,
+      sack: rng.below(6),
+      extra_sacks: rng.below(6),
+      deed: busy_deed(edit rng),
+    })
+  }
+
+  mistake: Mistake? = match rng.below(10) {
+    0 => :before_arrival
+    1 | 2 => :too_many(rng.below(steps.size + 1), rng.below(6), busy_deed(edit rng))
+    else => none
+  }
+
+  Delivery {
+    arrival: rng.below(41),
+    producer: Party.all[rng.below(4)],
+    grade: Grade.all[rng.below(3)],
+    missing_sacks: rng.below(3),
+    steps,
+    mistake,
+  }
+}
+
+fn busy_season(seed: u32) -> Season {
+  var rng = random.new(seed)
+  deliveries = List.filled_by(4, _ => busy_delivery(edit rng))
+  from: Date? = if rng.below(3) == 0 { none } else { rng.below(50) }
+  through: Date? = if rng.below(3) == 0 { none } else { 40 + rng.below(101) }
+  Season { deliveries, shuffle: seed, from, through }
+}
+
+pub fn Draw.season(self) -> Season {
+  match self {
+    :generated(season) => season
+    :busy(seed) => busy_season(seed)
+  }
 }
 
 pub fn Model.new(season: Season) -> Model {

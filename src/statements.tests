@@ -1,6 +1,6 @@
 // Reads the printed statements for generated ledgers back, and sets them beside the model.
 import ./fixtures { bill_as_in, printed_cells, printed_day, printed_number }
-import ./model { Model, Party, Season, Stored, basis_words }
+import ./model { Draw, Model, Party, Stored, basis_words }
 
 // Checks a printed line's arithmetic, and returns an entry for each of its sack-days.
 fn read_line(line: Str) -> List<Text> {
@@ -31,8 +31,8 @@ fn check_table(lines: [Str], stored: [Stored]) {
   expect printed_cells(lines[lines.size - 1]) == ["Due", (stored.size - free).with_commas(), due]
 }
 
-test "each owner's statement has their sack-days, totals and stopped lots" (season: Season) {
-  expected = Model(season)
+test "each owner's statement has their sack-days, totals and stopped lots" (draw: Draw) {
+  expected = Model(draw.season())
   printed = report(bill_as_in(expected))
   var sections = printed.split_text("\n\n").list().reversed()
   expect sections.pop()?.trim()

@@ -1,6 +1,6 @@
 // Bills each lot for a period, and sets aside those whose stock doesn't add up.
 import ./days { Span }
-import ./lot { Lot }
+import ./lot { Lot, is_sound }
 import ./rent { Terms }
 import ./runs { Run }
 import ./stock { Shortfall, Stock }
@@ -29,6 +29,8 @@ pub fn bill_lot(received: Lot, period: Span) -> Bill {
   // A lot is only billed if every one of its movements was within its owner's stock.
   claim if succeeds { Stock.apply.calls.size == received.movements.size }
   claim if succeeds { Stock.apply never failed }
+  claim succeeds == is_sound(received.receipt, received.movements)
+  claim if succeeds { result.lot == received }
 
   followed = Stock.after(received.receipt, received.movements)
   stays = followed.parcels.flat_map(
@@ -40,6 +42,12 @@ pub fn bill_lot(received: Lot, period: Span) -> Bill {
 
 pub fn bill_lots(lots: [Lot], period: Span) -> Billing {
   claim result.bills.size + result.stopped.size == lots.size
+
+  // Each sound lot is billed once, and each other lot is stopped, whatever lots are beside it.
+  claim result.bills.map(bill => bill.lot)
+    == lots.filter(lot => is_sound(lot.receipt, lot.movements))
+  claim result.stopped.map(stopped => stopped.lot)
+    == lots.filter(lot => not is_sound(lot.receipt, lot.movements))
 
   var billing = Billing { period }
   for received in lots {

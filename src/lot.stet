@@ -25,3 +25,35 @@ pub fn Lot.owners(self) -> Set<Text> {
 
   owners
 }
+
+// The rest of this file says what a ledger's rows add up to, for claims to set the code beside.
+
+// How moving this many sacks should change an owner's stock in a lot.
+pub spec fn gain(movement: Movement, sacks: Int, lot: Str, owner: Str) -> Int {
+  is_source = lot == movement.lot and owner == movement.owner
+  is_destination = match movement.action {
+    :sell(buyer) => lot == movement.lot and owner == buyer
+    :divide(new_lot) => lot == new_lot and owner == movement.owner
+    :collect => false
+  }
+
+  (if is_destination { sacks } else { 0 }) - (if is_source { sacks } else { 0 })
+}
+
+// An owner's stock in a lot after these movements.
+pub spec fn balance(receipt: Receipt, movements: [Movement], lot: Str, owner: Str) -> Int {
+  received: Int = if lot == receipt.lot and owner == receipt.producer { receipt.sacks } else { 0 }
+  received + movements.sum(movement => gain(movement, movement.sacks, lot, owner))
+}
+
+// The tea had arrived, and the earlier movements left the owner enough of it for the one at `at`.
+pub spec fn is_possible(receipt: Receipt, movements: [Movement], at: Int) -> Bool {
+  0 <= at < movements.size
+    and receipt.day <= movements[at].day
+    and movements[at].sacks
+      <= balance(receipt, movements[..at], movements[at].lot, movements[at].owner)
+}
+
+pub spec fn is_sound(receipt: Receipt, movements: [Movement]) -> Bool {
+  every at in 0..movements.size { is_possible(receipt, movements, at) }
+}

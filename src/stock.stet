@@ -1,7 +1,7 @@
 // Follows the sacks of one received lot through sales, divisions and collections.
 import ./days { Day }
 import ./history { History }
-import ./lot { Movement, Receipt, Sacks }
+import ./lot { Movement, Receipt, Sacks, balance, gain, is_possible, is_sound }
 
 // Sacks that have shared everything so far. A parcel has no arrival date of its own, so there's no
 // age here for a sale or a division to reset.
@@ -19,6 +19,9 @@ pub data Shortfall { movement: Movement, held: Int }
 pub fn Stock.new(receipt: Receipt) -> Stock {
   claim result.receipt == receipt
   claim holding(result.parcels, receipt.lot, receipt.producer) == receipt.sacks
+  claim every lot: Text, owner: Text {
+    holding(result.parcels, lot, owner) == balance(receipt, [], lot, owner)
+  }
 
   whole = Parcel {
     sacks: receipt.sacks,
@@ -36,18 +39,6 @@ fn Parcel.is_held(self, lot: Str, owner: Str) -> Bool {
 // An owner's remaining stock in a lot.
 spec fn holding(parcels: [Parcel], lot: Str, owner: Str) -> Int {
   parcels.sum(parcel => if parcel.is_held(lot, owner) { parcel.sacks } else { 0 })
-}
-
-// How moving this many sacks should change an owner's stock in a lot.
-spec fn gain(movement: Movement, sacks: Int, lot: Str, owner: Str) -> Int {
-  is_source = lot == movement.lot and owner == movement.owner
-  is_destination = match movement.action {
-    :sell(buyer) => lot == movement.lot and owner == buyer
-    :divide(new_lot) => lot == new_lot and owner == movement.owner
-    :collect => false
-  }
-
-  (if is_destination { sacks } else { 0 }) - (if is_source { sacks } else { 0 })
 }
 
 fn Parcel.undergo(edit self, movement: Movement) {
@@ -98,10 +89,17 @@ pub fn Stock.apply(edit self, movement: Movement) {
 
 // The movements have to be in date order.
 pub fn Stock.after(receipt: Receipt, movements: [Movement]) -> Stock {
+  claim succeeds == is_sound(receipt, movements)
   claim if succeeds { result.receipt == receipt }
 
   var stock = Stock.new(receipt)
-  for movement in movements {
+  for at, movement in movements {
+    invariant every lot: Text, owner: Text {
+      holding(stock.parcels, lot, owner) == balance(receipt, movements[..at], lot, owner)
+    }
+
+    invariant every earlier in 0..at { is_possible(receipt, movements, earlier) }
+
     if movement.day < receipt.day { fail Shortfall { movement, held: 0 } }
     stock.apply(movement)
   }

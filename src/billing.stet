@@ -1,6 +1,6 @@
 // Bills each lot for a period, and sets aside those whose stock doesn't add up.
 import ./days { Span }
-import ./lot { Lot, is_sound }
+import ./lot { Lot, is_in_date_order, is_sound }
 import ./rent { Terms }
 import ./runs { Run }
 import ./stock { Shortfall, Stock }
@@ -26,6 +26,8 @@ pub fn Stopped.explanation(self) -> Text {
 pub data Billing { period: Span, bills: List<Bill> = [], stopped: List<Stopped> = [] }
 
 pub fn bill_lot(received: Lot, period: Span) -> Bill {
+  proved require is_in_date_order(received.movements)
+
   // A lot is only billed if every one of its movements was within its owner's stock.
   claim if succeeds { Stock.apply.calls.size == received.movements.size }
   claim if succeeds { Stock.apply never failed }
@@ -41,6 +43,8 @@ pub fn bill_lot(received: Lot, period: Span) -> Bill {
 }
 
 pub fn bill_lots(lots: [Lot], period: Span) -> Billing {
+  proved require every received in lots { is_in_date_order(received.movements) }
+
   claim result.bills.size + result.stopped.size == lots.size
 
   // Each sound lot is billed once, and each other lot is stopped, whatever lots are beside it.

@@ -3,7 +3,7 @@ import csv
 import time
 import unicode
 import ./days { Day }
-import ./lot { Action, Lot, Movement, Receipt, Sacks }
+import ./lot { Action, Lot, Movement, Receipt, Sacks, is_in_date_order }
 import ./names { Names }
 import ./tariff { Tariff }
 
@@ -33,6 +33,7 @@ type Entries {
   numbers: Names = Names.new(),
   created_on_line: Map<Text, Int> = Map(),
 }
+  claim every received in @lots { received.movements.is_empty() }
 
 fn invalid(line: Int, problem: Str) -> InvalidLedger {
   InvalidLedger { message: "line {line}: {problem}" }
@@ -127,8 +128,54 @@ fn read_entries(text: Str, tariffs: Map<Text, Tariff>) -> Entries {
   entries
 }
 
+// Gives each movement to the received lot that its own lot descends from.
+fn Entries.into_lots(take self) -> List<Lot> {
+  claim if succeeds {
+    result.map(received => received.receipt) == (old @lots).map(received => received.receipt)
+  }
+
+  claim if succeeds {
+    every received in result { is_in_date_order(received.movements) }
+  }
+
+  // No row is lost or counted twice.
+  claim if succeeds {
+    every movement: Movement {
+      result.sum(received => received.movements.count_of(movement))
+        == (old @movements).count_of(movement)
+    }
+  }
+
+  // The sort is stable, so the rows for one day stay in the file's order.
+  @movements.sort_by_int(movement => movement.day)
+  origins = @origins()
+  movements = take @movements
+  var lots = take @lots
+  for at, movement in movements {
+    invariant every received in lots { is_in_date_order(received.movements) }
+    invariant every received in lots {
+      if received.movements.last() is some(last) { at > 0 and last.day <= movements[at - 1].day }
+    }
+
+    invariant every other: Movement {
+      lots.sum(received => received.movements.count_of(other)) == movements[..at].count_of(other)
+    }
+
+    // A mistyped number means that some other lot is missing a row, and there's no telling which.
+    origin = origins.get(movement.lot)
+      else fail invalid(movement.line, "lot {movement.lot} was never received or divided off")
+    lots[origin].movements.push(movement)
+  }
+
+  lots
+}
+
 pub fn read(text: Str, tariffs: Map<Text, Tariff>) -> Ledger {
-  var entries = read_entries(text, tariffs) catch e {
+  claim if succeeds {
+    every received in result.lots { is_in_date_order(received.movements) }
+  }
+
+  entries = read_entries(text, tariffs) catch e {
     fail match e {
       InvalidLedger(problem) => problem
       csv.ParseError(problem) => InvalidLedger { message: "{problem}" }
@@ -136,17 +183,7 @@ pub fn read(text: Str, tariffs: Map<Text, Tariff>) -> Ledger {
     }
   }
 
-  // The sort is stable, so the rows for one day stay in the file's order.
-  entries.movements.sort_by_int(movement => movement.day)
-  origins = entries.origins()
-  for movement in entries.movements {
-    // A mistyped number means that some other lot is missing a row, and there's no telling which.
-    origin = origins.get(movement.lot)
-      else fail invalid(movement.line, "lot {movement.lot} was never received or divided off")
-    entries.lots[origin].movements.push(movement)
-  }
-
-  Ledger { lots: entries.lots }
+  Ledger { lots: entries.into_lots() }
 }
 
 // Returns the days of the earliest and the latest rows, or none if there are no rows.

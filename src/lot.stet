@@ -28,6 +28,10 @@ pub fn Lot.owners(self) -> Set<Text> {
 
 // The rest of this file says what a ledger's rows add up to, for claims to set the code beside.
 
+pub spec fn is_in_date_order(movements: [Movement]) -> Bool {
+  every at in 1..movements.size { movements[at - 1].day <= movements[at].day }
+}
+
 // How moving this many sacks should change an owner's stock in a lot.
 pub spec fn gain(movement: Movement, sacks: Int, lot: Str, owner: Str) -> Int {
   is_source = lot == movement.lot and owner == movement.owner

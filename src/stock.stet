@@ -1,7 +1,7 @@
 // Follows the sacks of one received lot through sales, divisions and collections.
 import ./days { Day }
 import ./history { History }
-import ./lot { Movement, Receipt, Sacks, balance, gain, is_possible, is_sound }
+import ./lot { Movement, Receipt, Sacks, balance, gain, is_in_date_order, is_possible, is_sound }
 
 // Sacks that have shared everything so far. A parcel has no arrival date of its own, so there's no
 // age here for a sale or a division to reset.
@@ -87,8 +87,9 @@ pub fn Stock.apply(edit self, movement: Movement) {
   }
 }
 
-// The movements have to be in date order.
 pub fn Stock.after(receipt: Receipt, movements: [Movement]) -> Stock {
+  proved require is_in_date_order(movements)
+
   claim succeeds == is_sound(receipt, movements)
   claim if succeeds { result.receipt == receipt }
 

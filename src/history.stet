@@ -10,10 +10,23 @@ pub fn History.latest(self) -> Str {
   if @changes.last() is some(change) { change.name } else { @original }
 }
 
-pub fn History.record(edit self, day: Day, name: Str) { @changes.push(Change { day, name }) }
+pub spec fn History.is_settled_by(self, day: Int) -> Bool {
+  if @changes.last() is some(change) { change.day <= day } else { true }
+}
+
+pub fn History.record(edit self, day: Day, name: Str) {
+  // The new name counts from that day's close, and the days before it keep theirs.
+  claim every other: Int {
+    @on(other) == if day <= other { name } else { (old self).on(other) }
+  }
+
+  @changes.push(Change { day, name })
+}
 
 // Returns the name at the close of a day.
 pub fn History.on(self, day: Int) -> Str {
+  claim if @is_settled_by(day) { result == @latest() }
+
   if @changes.last_where(change => change.day <= day) is some(last) { last.name } else { @original }
 }
 

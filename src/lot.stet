@@ -61,3 +61,40 @@ pub spec fn is_possible(receipt: Receipt, movements: [Movement], at: Int) -> Boo
 pub spec fn is_sound(receipt: Receipt, movements: [Movement]) -> Bool {
   every at in 0..movements.size { is_possible(receipt, movements, at) }
 }
+
+// An owner's stock in a lot at the close of a day, if the tea has arrived by then.
+pub spec fn balance_on(
+  receipt: Receipt,
+  movements: [Movement],
+  day: Int,
+  lot: Str,
+  owner: Str,
+) -> Int {
+  balance(receipt, [], lot, owner) + movements.sum(movement => if movement.day <= day {
+    gain(movement, movement.sacks, lot, owner)
+  } else {
+    0
+  })
+}
+
+// How many sacks have left by the close of a day.
+pub spec fn collected_by(movements: [Movement], day: Int) -> Int {
+  movements.sum(movement => if movement.action is :collect and movement.day <= day {
+    movement.sacks
+  } else {
+    0
+  })
+}
+
+pub spec fn Movement.is_sale_by(self, seller: Str, first: Int, last: Int) -> Bool {
+  @action is :sell(_) and @owner == seller and first <= @day <= last
+}
+
+// How many sacks an owner sold from the day `first` through the day `last`.
+pub spec fn sold_by(movements: [Movement], seller: Str, first: Int, last: Int) -> Int {
+  movements.sum(movement => if movement.is_sale_by(seller, first, last) {
+    movement.sacks
+  } else {
+    0
+  })
+}

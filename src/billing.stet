@@ -35,11 +35,8 @@ pub fn bill_lot(received: Lot, period: Span) -> Bill {
   claim if succeeds { result.lot == received }
 
   followed = Stock.after(received.receipt, received.movements)
-  stays = followed.parcels.flat_map(
-    parcel => rent.stay(received.receipt, received.tariff, parcel, period)
-  )
-
-  Bill { lot: received, stock: followed, lines: runs.merge(stays) }
+  lines = rent.lines(received.receipt, received.tariff, followed.parcels, period)
+  Bill { lot: received, stock: followed, lines }
 }
 
 pub fn bill_lots(lots: [Lot], period: Span) -> Billing {

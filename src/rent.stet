@@ -1,8 +1,8 @@
 // The new billing: who pays for each sack on each day, and at what rate.
 import ./days { Span }
 import ./lot { Receipt }
-import ./runs { Run }
-import ./stock { Parcel }
+import ./runs { Run, sacks_where }
+import ./stock { Parcel, left_by }
 import ./tariff { Rate, Tariff }
 
 // Why a day falls to the party that it does.
@@ -41,6 +41,7 @@ fn first_run(receipt: Receipt, tariff: Tariff, parcel: Parcel, span: Span) -> Ru
   claim result.span.is_first_part_of(span) and result.sacks == parcel.sacks
   claim has_right_rate(receipt, tariff, result)
   claim has_right_party(receipt, tariff, parcel, result)
+  claim every day in result.span.start..result.span.end { result.detail.lot == parcel.lot.on(day) }
 
   var part = tariff.steady_part(receipt.day, span)
   part = parcel.lot.steady_part(part)
@@ -58,7 +59,7 @@ spec fn is_stored(receipt: Receipt, parcel: Parcel, day: Int) -> Bool {
 }
 
 // Whatever has happened to a parcel, its rate goes by the time since the tea arrived.
-spec fn has_right_rate(receipt: Receipt, tariff: Tariff, run: Run<Terms>) -> Bool {
+pub spec fn has_right_rate(receipt: Receipt, tariff: Tariff, run: Run<Terms>) -> Bool {
   every day in run.span.start..run.span.end {
     receipt.day <= day and run.detail.rate == tariff.rate_at(day - receipt.day)
   }
@@ -75,6 +76,29 @@ spec fn has_right_party(receipt: Receipt, tariff: Tariff, parcel: Parcel, run: R
   }
 }
 
+// Whether a day in storage is listed for this party, under this lot number.
+pub spec fn falls_to(
+  receipt: Receipt,
+  tariff: Tariff,
+  parcel: Parcel,
+  day: Int,
+  lot: Str,
+  party: Str,
+) -> Bool {
+  if parcel.was_auctioned(Int.min_value(), day - tariff.grace_days) {
+    parcel.was_held(day, lot, party)
+  } else {
+    not parcel.has_left_by(day) and parcel.lot.on(day) == lot and party == receipt.producer
+  }
+}
+
+// How many sacks some lines list on a day, whether it's free or charged.
+pub spec fn listed_on(lines: [Run<Terms>], day: Int) -> Int { sacks_where(lines, day, _ => true) }
+
+pub spec fn listed_for(lines: [Run<Terms>], day: Int, lot: Str, party: Str) -> Int {
+  sacks_where(lines, day, terms => terms.lot == lot and terms.party == party)
+}
+
 // Returns a parcel's days in storage during a period, free ones included.
 pub fn stay(receipt: Receipt, tariff: Tariff, parcel: Parcel, period: Span) -> List<Run<Terms>> {
   // Each day in storage is listed once, for all of the parcel's sacks, and no other day is.
@@ -86,6 +110,24 @@ pub fn stay(receipt: Receipt, tariff: Tariff, parcel: Parcel, period: Span) -> L
   claim every run in result { run.sacks == parcel.sacks }
   claim every run in result { has_right_rate(receipt, tariff, run) }
   claim every run in result { has_right_party(receipt, tariff, parcel, run) }
+  claim every day: Int {
+    listed_on(result, day)
+      == if period.start <= day < period.end and is_stored(receipt, parcel, day) {
+        parcel.sacks
+      } else {
+        0
+      }
+  }
+
+  claim every day: Int, lot: Text, party: Text {
+    listed_for(result, day, lot, party)
+      == if max(receipt.day, period.start) <= day < period.end
+          and falls_to(receipt, tariff, parcel, day, lot, party) {
+            parcel.sacks
+          } else {
+            0
+          }
+  }
 
   end = if parcel.collected is some(collected) { min(collected, period.end) } else { period.end }
   var start: Int = max(receipt.day, period.start), listed = List<Run<Terms>>()
@@ -96,10 +138,123 @@ pub fn stay(receipt: Receipt, tariff: Tariff, parcel: Parcel, period: Span) -> L
         == if max(receipt.day, period.start) <= day < start { 1 } else { 0 }
     }
 
+    invariant every day: Int {
+      listed_on(listed, day)
+        == if max(receipt.day, period.start) <= day < start { parcel.sacks } else { 0 }
+    }
+
+    invariant every day: Int, lot: Text, party: Text {
+      listed_for(listed, day, lot, party)
+        == if max(receipt.day, period.start) <= day < start
+            and falls_to(receipt, tariff, parcel, day, lot, party) {
+              parcel.sacks
+            } else {
+              0
+            }
+    }
+
     next = first_run(receipt, tariff, parcel, Span { start, end })
     start = next.span.end
     listed.push(next)
   }
 
   listed
+}
+
+// The lines have each sack-day of these parcels in the period once, on the right terms.
+pub spec fn lists_each_day(
+  lines: [Run<Terms>],
+  receipt: Receipt,
+  tariff: Tariff,
+  parcels: [Parcel],
+  period: Span,
+) -> Bool {
+  first = max(receipt.day, period.start)
+  every line in lines { has_right_rate(receipt, tariff, line) }
+    and every day: Int {
+      listed_on(lines, day)
+        == if first <= day < period.end {
+          parcels.sum(parcel => parcel.sacks) - left_by(parcels, day)
+        } else {
+          0
+        }
+    }
+    and every day: Int, lot: Text, party: Text {
+      listed_for(lines, day, lot, party)
+        == if first <= day < period.end {
+          falling_to(receipt, tariff, parcels, day, lot, party)
+        } else {
+          0
+        }
+    }
+}
+
+pub spec fn falling_to(
+  receipt: Receipt,
+  tariff: Tariff,
+  parcels: [Parcel],
+  day: Int,
+  lot: Str,
+  party: Str,
+) -> Int {
+  parcels.sum(parcel => if falls_to(receipt, tariff, parcel, day, lot, party) {
+    parcel.sacks
+  } else {
+    0
+  })
+}
+
+// Returns the parcels' stays, with those on the same terms added up.
+pub fn lines(
+  receipt: Receipt,
+  tariff: Tariff,
+  parcels: [Parcel],
+  period: Span,
+) -> List<Run<Terms>> {
+  claim lists_each_day(result, receipt, tariff, parcels, period)
+
+  var stays = List<Run<Terms>>()
+  for at, parcel in parcels {
+    invariant lists_each_day(stays, receipt, tariff, parcels[..at], period)
+
+    stays.append(stay(receipt, tariff, parcel, period))
+  }
+
+  merged = runs.merge(stays)
+  proof merging_keeps_terms(stays, merged, receipt, tariff)
+  merged
+}
+
+proof fn merging_keeps_terms(
+  stays: [Run<Terms>],
+  merged: [Run<Terms>],
+  receipt: Receipt,
+  tariff: Tariff,
+) {
+  require every day: Int, terms: Terms {
+    runs.sacks_with(merged, day, terms) == runs.sacks_with(stays, day, terms)
+  }
+
+  require every run in stays { has_right_rate(receipt, tariff, run) }
+
+  claim every day: Int { listed_on(merged, day) == listed_on(stays, day) } by {
+    runs.same_sacks_where(merged, stays, day, _ => true)
+  }
+
+  claim every day: Int, lot: Text, party: Text {
+    listed_for(merged, day, lot, party) == listed_for(stays, day, lot, party)
+  } by {
+    runs.same_sacks_where(merged, stays, day, terms => terms.lot == lot and terms.party == party)
+  }
+
+  claim every run in merged { has_right_rate(receipt, tariff, run) } by {
+    prove every day in run.span.start..run.span.end {
+      receipt.day <= day and run.detail.rate == tariff.rate_at(day - receipt.day)
+    } by {
+      prove runs.sacks_with(merged, day, run.detail) > 0
+      prove any other in stays {
+        other.span.start <= day < other.span.end and other.detail == run.detail
+      }
+    }
+  }
 }

@@ -1,7 +1,7 @@
 // Bills each lot for a period, and sets aside those whose stock doesn't add up.
 import ./days { Span }
-import ./lot { Lot, is_in_date_order, is_sound }
-import ./rent { Terms }
+import ./lot { Lot, balance_on, collected_by, is_in_date_order, is_sound, sold_by }
+import ./rent { Terms, listed_for, listed_on }
 import ./runs { Run }
 import ./stock { Shortfall, Stock }
 
@@ -25,6 +25,59 @@ pub fn Stopped.explanation(self) -> Text {
 
 pub data Billing { period: Span, bills: List<Bill> = [], stopped: List<Stopped> = [] }
 
+spec fn Bill.covers(self, period: Span, day: Int) -> Bool {
+  max(@lot.receipt.day, period.start) <= day < period.end
+}
+
+// Each day lists the sacks that the ledger says had arrived and hadn't been collected, and no more.
+pub spec fn Bill.has_each_sack_day(self, period: Span) -> Bool {
+  every day: Int {
+    listed_on(@lines, day)
+      == if @covers(period, day) {
+        @lot.receipt.sacks - collected_by(@lot.movements, day)
+      } else {
+        0
+      }
+  }
+}
+
+// Owners pay for the stock that the ledger gives them that day, except for sacks in their grace
+// period. So no buyer ever pays for a sack that isn't theirs.
+pub spec fn Bill.charges_owners(self, period: Span) -> Bool {
+  producer = @lot.receipt.producer
+  every day: Int, lot: Text, party: Text {
+    if @covers(period, day) {
+      listed = listed_for(@lines, day, lot, party)
+      owned = balance_on(@lot.receipt, @lot.movements, day, lot, party)
+      in_grace = sold_by(@lot.movements, producer, day - @lot.tariff.grace_days + 1, day)
+      if party == producer {
+        owned <= listed <= owned + in_grace
+      } else {
+        owned - in_grace <= listed <= owned
+      }
+    }
+  }
+}
+
+// No buyer pays for more sacks than the producer had sold a whole grace period earlier.
+pub spec fn Bill.gives_grace(self, period: Span) -> Bool {
+  producer = @lot.receipt.producer
+  every day: Int, lot: Text, party: Text {
+    if @covers(period, day) and party != producer {
+      listed_for(@lines, day, lot, party)
+        <= sold_by(@lot.movements, producer, Int.min_value(), day - @lot.tariff.grace_days)
+    }
+  }
+}
+
+pub spec fn Bill.is_right(self, period: Span) -> Bool {
+  stock.follows(@stock.parcels, @lot.receipt, @lot.movements)
+    and rent.lists_each_day(@lines, @lot.receipt, @lot.tariff, @stock.parcels, period)
+    and @has_each_sack_day(period)
+    and @charges_owners(period)
+    and @gives_grace(period)
+}
+
 pub fn bill_lot(received: Lot, period: Span) -> Bill {
   proved require is_in_date_order(received.movements)
 
@@ -32,11 +85,32 @@ pub fn bill_lot(received: Lot, period: Span) -> Bill {
   claim if succeeds { Stock.apply.calls.size == received.movements.size }
   claim if succeeds { Stock.apply never failed }
   claim succeeds == is_sound(received.receipt, received.movements)
-  claim if succeeds { result.lot == received }
+  claim if succeeds { result.lot == received and result.is_right(period) }
 
   followed = Stock.after(received.receipt, received.movements)
   lines = rent.lines(received.receipt, received.tariff, followed.parcels, period)
-  Bill { lot: received, stock: followed, lines }
+  bill = Bill { lot: received, stock: followed, lines }
+  proof owners_are_charged(bill, period)
+  bill
+}
+
+proof fn owners_are_charged(bill: Bill, period: Span) {
+  spec receipt = bill.lot.receipt
+  spec parcels = bill.stock.parcels
+
+  require bill.stock.receipt == receipt, stock.follows(parcels, receipt, bill.lot.movements)
+  require rent.lists_each_day(bill.lines, receipt, bill.lot.tariff, parcels, period)
+
+  claim bill.charges_owners(period)
+
+  prove every day: Int, lot: Text, party: Text {
+    if bill.covers(period, day) {
+      gap = listed_for(bill.lines, day, lot, party) - stock.holding_on(parcels, day, lot, party)
+      gap.abs() <= stock.auctioned(parcels, day - bill.lot.tariff.grace_days + 1, day)
+    }
+  } by {
+    rent.only_grace_shifts_rent(receipt, bill.lot.tariff, parcels, day, lot, party)
+  }
 }
 
 pub fn bill_lots(lots: [Lot], period: Span) -> Billing {
@@ -49,6 +123,7 @@ pub fn bill_lots(lots: [Lot], period: Span) -> Billing {
     == lots.filter(lot => is_sound(lot.receipt, lot.movements))
   claim result.stopped.map(stopped => stopped.lot)
     == lots.filter(lot => not is_sound(lot.receipt, lot.movements))
+  claim result.period == period and every bill in result.bills { bill.is_right(period) }
 
   var billing = Billing { period }
   for received in lots {

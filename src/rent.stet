@@ -1,5 +1,5 @@
 // The new billing: who pays for each sack on each day, and at what rate.
-import ./days { Span }
+import ./days { Boundary, Span }
 import ./lot { Receipt }
 import ./runs { Run, sacks_where }
 import ./stock { Parcel, left_by }
@@ -257,4 +257,20 @@ proof fn merging_keeps_terms(
       }
     }
   }
+}
+
+pub proof fn only_grace_shifts_rent(
+  receipt: Receipt,
+  tariff: Tariff,
+  parcels: [Parcel],
+  day: Boundary,
+  lot: Str,
+  party: Str,
+) {
+  require every parcel in parcels { parcel.came_from(receipt.producer) }
+
+  spec gap = falling_to(receipt, tariff, parcels, day, lot, party)
+    - stock.holding_on(parcels, day, lot, party)
+  spec in_grace = stock.auctioned(parcels, day - tariff.grace_days + 1, day)
+  claim 0 - in_grace <= gap <= in_grace
 }

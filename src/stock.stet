@@ -15,7 +15,7 @@ pub data Parcel { sacks: Sacks, lot: History, owner: History, collected: Day? = 
 pub type Stock { pub readonly receipt: Receipt, pub readonly parcels: List<Parcel> }
   // No sack is made or lost.
   claim @parcels.sum(parcel => parcel.sacks) == @receipt.sacks
-  claim every parcel in @parcels { parcel.owner.original == @receipt.producer }
+  claim every parcel in @parcels { parcel.came_from(@receipt.producer) }
 
 // A movement asked for more sacks than its owner held.
 pub data Shortfall { movement: Movement, held: Int }
@@ -51,6 +51,11 @@ pub spec fn Parcel.has_left_by(self, day: Int) -> Bool {
 
 pub spec fn Parcel.was_held(self, day: Int, lot: Str, owner: Str) -> Bool {
   not @has_left_by(day) and @lot.on(day) == lot and @owner.on(day) == owner
+}
+
+// It was the producer's until its first sale.
+pub spec fn Parcel.came_from(self, producer: Str) -> Bool {
+  @owner.original == producer and every sale in @owner.changes { @owner.changes[0].day <= sale.day }
 }
 
 // A sack's first sale is its auction.
@@ -140,11 +145,11 @@ fn move_first(
   producer: ProofOnly<Text>,
 ) -> Sacks {
   proved require every parcel in parcels {
-    parcel.is_settled_by(movement.day) and parcel.owner.original == producer
+    parcel.is_settled_by(movement.day) and parcel.came_from(producer)
   }
 
   claim every parcel in parcels {
-    parcel.is_settled_by(movement.day) and parcel.owner.original == producer
+    parcel.is_settled_by(movement.day) and parcel.came_from(producer)
   }
 
   claim result <= wanted
@@ -208,7 +213,7 @@ pub fn Stock.apply(edit self, movement: Movement) {
   var wanted: Int = movement.sacks
   while wanted > 0 {
     invariant every parcel in @parcels { parcel.is_settled_by(movement.day) }
-    invariant every parcel in @parcels { parcel.owner.original == @receipt.producer }
+    invariant every parcel in @parcels { parcel.came_from(@receipt.producer) }
     invariant is_dated(old @parcels, @parcels, movement, movement.sacks - wanted, @receipt.producer)
     invariant every lot: Text, owner: Text {
       holding(@parcels, lot, owner)

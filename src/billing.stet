@@ -4,6 +4,7 @@ import ./lot { Lot, balance_on, collected_by, is_in_date_order, is_sound, sold_b
 import ./rent { Terms, listed_for, listed_on }
 import ./runs { Run }
 import ./stock { Shortfall, Stock }
+import ./tally { Unit }
 
 // `lines` has every sack-day that the lot spent in storage during the period.
 pub data Bill { lot: Lot, stock: Stock, lines: List<Run<Terms>> }
@@ -24,6 +25,20 @@ pub fn Stopped.explanation(self) -> Text {
 }
 
 pub data Billing { period: Span, bills: List<Bill> = [], stopped: List<Stopped> = [] }
+
+// What some lines charge one party.
+pub spec fn charged_to(lines: [Run<Terms>], party: Str, unit: Unit) -> Int {
+  lines.sum(line => if line.detail.party == party {
+    tally.cost(line, line.detail.rate, unit)
+  } else {
+    0
+  })
+}
+
+// What a party owes for all of these lots. Both reports are proved to give this.
+pub spec fn owed(bills: [Bill], party: Str, unit: Unit) -> Int {
+  bills.sum(bill => charged_to(bill.lines, party, unit))
+}
 
 spec fn Bill.covers(self, period: Span, day: Int) -> Bool {
   max(@lot.receipt.day, period.start) <= day < period.end

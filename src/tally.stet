@@ -6,6 +6,26 @@ import ./tariff { Rate, Shillings }
 
 pub data Tally { sack_days: Int = 0, amount: Shillings = 0 }
 
+// Lets one claim cover both of a Tally's figures.
+pub type Unit = sack_days | cents
+
+pub spec fn Tally.counted_in(self, unit: Unit) -> Int {
+  match unit {
+    :sack_days => @sack_days
+    :cents => @amount.units
+  }
+}
+
+// What a run costs at a rate, with no limit on its size.
+pub spec fn cost<T>(run: Run<T>, rate: Rate?, unit: Unit) -> Int {
+  price = rate else return 0
+  count = run.sacks * (run.span.end - run.span.start)
+  match unit {
+    :sack_days => count
+    :cents => count * price.units
+  }
+}
+
 // The ledger's numbers are too large to add up.
 pub data TotalTooLarge {}
 
@@ -22,6 +42,10 @@ pub fn charged<T>(run: Run<T>, rate: Rate?) -> Tally {
     } else {
       result == Tally {}
     }
+  }
+
+  claim if succeeds {
+    every unit: Unit { result.counted_in(unit) == cost(run, rate, unit) }
   }
 
   price = rate else return Tally {}

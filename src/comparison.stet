@@ -1,33 +1,73 @@
 // Prints what producers and buyers owe under the old billing and the new, and why those differ.
 import unicode
-import ./billing { Billing }
-import ./differences { Account, Figures, Item }
+import ./billing { Billing, owed }
+import ./differences {
+  Account, Figures, Item, adds_up, new_bill_among, new_bill_in, old_bill_among, old_bill_in,
+}
 import ./legacy { Legacy }
 import ./names
-import ./tally { Tally }
+import ./tally { Tally, Unit }
 
 // Someone who produced one lot and bought another is among both the producers and the buyers.
-pub data Comparison { producers: Map<Text, Figures> = Map(), buyers: Map<Text, Figures> = Map() }
+pub type Comparison {
+  pub readonly producers: Map<Text, Figures> = Map(),
+  pub readonly buyers: Map<Text, Figures> = Map(),
+}
+  // An owner's old bill plus their differences is their new bill, however many lots they have.
+  claim every _, figures in @producers { adds_up(figures) }
+  claim every _, figures in @buyers { adds_up(figures) }
+
+spec fn Comparison.old_bill(self, owner: Str, unit: Unit) -> Int {
+  old_bill_in(@producers, owner, unit) + old_bill_in(@buyers, owner, unit)
+}
+
+spec fn Comparison.new_bill(self, owner: Str, unit: Unit) -> Int {
+  new_bill_in(@producers, owner, unit) + new_bill_in(@buyers, owner, unit)
+}
 
 // Asks the old module for its bill for each lot that was billed, and sets that beside the new one.
 pub fn compare(billed: Billing) -> Comparison {
-  var comparison = Comparison {}
-  for bill in billed.bills {
-    for account in differences.explain(bill, Legacy.bill(bill.lot, billed.period)) {
-      is_producer = account.party == bill.lot.receipt.producer
-      edit side = if is_producer { comparison.producers } else { comparison.buyers }
-      add(edit side, account)
+  // An owner's new bills in their two roles come to what's due on their statement.
+  claim if succeeds {
+    every owner: Text, unit: Unit {
+      result.new_bill(owner, unit) == owed(billed.bills, owner, unit)
     }
+  }
+
+  var comparison = Comparison {}
+  for at, bill in billed.bills {
+    invariant every owner: Text, unit: Unit {
+      comparison.new_bill(owner, unit) == owed(billed.bills[..at], owner, unit)
+    }
+
+    accounts = differences.explain(bill, Legacy.bill(bill.lot, billed.period))
+    comparison.add_lot(accounts, bill.lot.receipt.producer)
   }
 
   comparison
 }
 
-fn add(edit side: Map<Text, Figures>, account: Account) {
-  edit total = side.get_or_insert(account.party, Figures {})
-  total.old_bill = total.old_bill.plus(account.figures.old_bill)
-  total.items.extend(account.figures.items)
-  total.new_bill = total.new_bill.plus(account.figures.new_bill)
+fn Comparison.add_lot(edit self, accounts: [Account], producer: Str) {
+  claim if succeeds {
+    every owner: Text, unit: Unit {
+      @old_bill(owner, unit)
+          == (old self).old_bill(owner, unit) + old_bill_among(accounts, owner, unit)
+        and @new_bill(owner, unit)
+          == (old self).new_bill(owner, unit) + new_bill_among(accounts, owner, unit)
+    }
+  }
+
+  for at, account in accounts {
+    invariant every owner: Text, unit: Unit {
+      @old_bill(owner, unit)
+          == (old self).old_bill(owner, unit) + old_bill_among(accounts[..at], owner, unit)
+        and @new_bill(owner, unit)
+          == (old self).new_bill(owner, unit) + new_bill_among(accounts[..at], owner, unit)
+    }
+
+    edit side = if account.party == producer { @producers } else { @buyers }
+    side.get_or_insert(account.party, Figures {}).add(account.figures)
+  }
 }
 
 fn cells(total: Tally) -> List<Text> {
@@ -41,17 +81,49 @@ fn signed_cells(change: Tally) -> List<Text> {
   shown
 }
 
-fn summary_row(title: Str, members: [Figures]) -> List<Text> {
-  var old_bill = Tally {}, new_bill = Tally {}
-  for figures in members {
-    old_bill = old_bill.plus(figures.old_bill)
-    new_bill = new_bill.plus(figures.new_bill)
+data Totals { old_bill: Tally, new_bill: Tally, change: Tally }
+
+fn totals(members: [Figures]) -> Totals {
+  proved require every figures in members { adds_up(figures) }
+
+  // A row of the summary adds up its owners' bills, and its change is all their listed differences.
+  claim if succeeds {
+    every unit: Unit {
+      result.old_bill.counted_in(unit) == members.sum(figures => figures.old_bill.counted_in(unit))
+        and result.new_bill.counted_in(unit)
+          == members.sum(figures => figures.new_bill.counted_in(unit))
+        and result.change.counted_in(unit)
+          == members.sum(figures => figures.items.sum(item => item.change.counted_in(unit)))
+    }
   }
 
-  ["{title}"] + cells(old_bill) + cells(new_bill) + signed_cells(new_bill.minus(old_bill))
+  var old_bill = Tally {}, new_bill = Tally {}
+  for at, member in members {
+    invariant every unit: Unit {
+      old_bill.counted_in(unit) == members[..at].sum(figures => figures.old_bill.counted_in(unit))
+        and new_bill.counted_in(unit)
+          == members[..at].sum(figures => figures.new_bill.counted_in(unit))
+        and new_bill.counted_in(unit) - old_bill.counted_in(unit)
+          == members[..at].sum(figures => figures.items.sum(item => item.change.counted_in(unit)))
+    }
+
+    old_bill = old_bill.plus(member.old_bill)
+    new_bill = new_bill.plus(member.new_bill)
+  }
+
+  Totals { old_bill, new_bill, change: new_bill.minus(old_bill) }
+}
+
+fn summary_row(title: Str, members: [Figures]) -> List<Text> {
+  proved require every figures in members { adds_up(figures) }
+
+  total = totals(members)
+  ["{title}"] + cells(total.old_bill) + cells(total.new_bill) + signed_cells(total.change)
 }
 
 fn side_rows(title: Str, side: Map<Text, Figures>) -> List<List<Text>> {
+  proved require every _, figures in side { adds_up(figures) }
+
   [summary_row(title, side.values())]
     + names.in_order(side.keys()).map(owner => summary_row("  {owner}", [side[owner]]))
 }
@@ -100,6 +172,8 @@ fn bill_row(title: Str, total: Tally) -> List<Text> {
 
 // Leads from an owner's old bill to their new one.
 fn itemize(figures: Figures) -> Text {
+  proved require adds_up(figures)
+
   var rows: List<List<Text>> = [
     ["Lot", "From", "Through", "Sacks", "Old rate", "New rate", "Sack-days", "Rent", "Reason"],
     bill_row("Old bill", figures.old_bill),
@@ -110,6 +184,8 @@ fn itemize(figures: Figures) -> Text {
 }
 
 fn explanations(role: Str, side: Map<Text, Figures>) -> Text {
+  proved require every _, figures in side { adds_up(figures) }
+
   var text = ""
   for owner in names.in_order(side.keys()) {
     if side[owner].items.is_empty() { continue }

@@ -1,11 +1,11 @@
 // Sets a lot's old bill beside its new one, and gives a reason for each sack-day that differs.
 // Nothing can be proved of the Python, so an Account is only made once it's been seen to add up.
-import ./billing { Bill }
+import ./billing { Bill, charged_to }
 import ./days { Span }
 import ./legacy { OldCharge }
 import ./rent { Basis, Terms }
 import ./runs { Run }
-import ./tally { Tally }
+import ./tally { Tally, Unit }
 import ./tariff { Rate }
 
 pub type Reason =
@@ -25,11 +25,22 @@ pub data Figures { old_bill: Tally = Tally {}, items: List<Item> = [], new_bill:
 pub type Account { pub readonly party: Text, pub readonly figures: Figures }
   claim adds_up(@figures)
 
-spec fn adds_up(figures: Figures) -> Bool {
+pub spec fn adds_up(figures: Figures) -> Bool {
   sack_days = figures.items.sum(item => item.change.sack_days)
   cents = figures.items.sum(item => item.change.amount.units)
   figures.old_bill.sack_days + sack_days == figures.new_bill.sack_days
     and figures.old_bill.amount.units + cents == figures.new_bill.amount.units
+}
+
+// Both sums come first, so that a total that's too large leaves the figures as they were.
+pub fn Figures.add(edit self, other: Figures) {
+  claim if adds_up(old self) and adds_up(other) { adds_up(self) }
+
+  old_bill = @old_bill.plus(other.old_bill)
+  new_bill = @new_bill.plus(other.new_bill)
+  @old_bill = old_bill
+  @new_bill = new_bill
+  @items.extend(other.items)
 }
 
 // The old bill differs from the new one in a way that no Reason covers.
@@ -93,26 +104,109 @@ fn differences_from(bill: Bill, charge: OldCharge) -> List<Run<Difference>> {
   found
 }
 
-// Returns an account for each party who is on either bill.
-pub fn explain(bill: Bill, old_charges: [OldCharge]) -> List<Account> {
+// What the old module's lines charge one party.
+pub spec fn charged_before(old_charges: [OldCharge], party: Str, unit: Unit) -> Int {
+  old_charges.sum(charge => if charge.party != party {
+    0
+  } else {
+    match unit {
+      :sack_days => charge.sacks * (charge.span.end - charge.span.start)
+      :cents => charge.amount.units
+    }
+  })
+}
+
+pub spec fn old_bill_in(by_party: Map<Text, Figures>, party: Str, unit: Unit) -> Int {
+  if by_party.get(party) is some(figures) { figures.old_bill.counted_in(unit) } else { 0 }
+}
+
+pub spec fn new_bill_in(by_party: Map<Text, Figures>, party: Str, unit: Unit) -> Int {
+  if by_party.get(party) is some(figures) { figures.new_bill.counted_in(unit) } else { 0 }
+}
+
+pub spec fn new_bill_among(accounts: [Account], party: Str, unit: Unit) -> Int {
+  accounts.sum(account => if account.party == party {
+    account.figures.new_bill.counted_in(unit)
+  } else {
+    0
+  })
+}
+
+pub spec fn old_bill_among(accounts: [Account], party: Str, unit: Unit) -> Int {
+  accounts.sum(account => if account.party == party {
+    account.figures.old_bill.counted_in(unit)
+  } else {
+    0
+  })
+}
+
+fn figures_by_party(bill: Bill, old_charges: [OldCharge]) -> Map<Text, Figures> {
+  claim if succeeds {
+    every party: Text, unit: Unit {
+      old_bill_in(result, party, unit) == charged_before(old_charges, party, unit)
+        and new_bill_in(result, party, unit) == charged_to(bill.lines, party, unit)
+    }
+  }
+
   var by_party = Map<Text, Figures>()
-  for charge in old_charges {
+  for at, charge in old_charges {
+    invariant every party: Text, unit: Unit {
+      old_bill_in(by_party, party, unit) == charged_before(old_charges[..at], party, unit)
+        and new_bill_in(by_party, party, unit) == 0
+    }
+
     edit figures = by_party.get_or_insert(charge.party, Figures {})
     sack_days = tally.sack_days(charge.sacks, charge.span)
     figures.old_bill = figures.old_bill.plus(Tally { sack_days, amount: charge.amount })
   }
 
-  for line in bill.lines {
+  for at, line in bill.lines {
+    invariant every party: Text, unit: Unit {
+      old_bill_in(by_party, party, unit) == charged_before(old_charges, party, unit)
+        and new_bill_in(by_party, party, unit) == charged_to(bill.lines[..at], party, unit)
+    }
+
     edit figures = by_party.get_or_insert(line.detail.party, Figures {})
     figures.new_bill = figures.new_bill.plus(tally.charged(line, line.detail.rate))
   }
 
   for run in runs.merge(old_charges.flat_map(charge => differences_from(bill, charge))) {
+    invariant every party: Text, unit: Unit {
+      old_bill_in(by_party, party, unit) == charged_before(old_charges, party, unit)
+        and new_bill_in(by_party, party, unit) == charged_to(bill.lines, party, unit)
+    }
+
     change = tally.charged(run, run.detail.new_rate).minus(tally.charged(run, run.detail.old_rate))
     by_party.get_or_insert(run.detail.party, Figures {}).items.push(Item { run, change })
   }
 
-  by_party.map((party, figures) => {
-    Account.checked(party, figures) else fail Unexplained { lot: bill.lot.receipt.lot, party }
-  })
+  by_party
+}
+
+// Returns an account for each party who is on either bill.
+pub fn explain(bill: Bill, old_charges: [OldCharge]) -> List<Account> {
+  // The figures that were seen to add up are those of the two bills.
+  claim if succeeds {
+    every party: Text, unit: Unit {
+      old_bill_among(result, party, unit) == charged_before(old_charges, party, unit)
+        and new_bill_among(result, party, unit) == charged_to(bill.lines, party, unit)
+    }
+  }
+
+  by_party = figures_by_party(bill, old_charges)
+  var accounts = List<Account>()
+  for party, figures in by_party {
+    invariant every other: Text, unit: Unit {
+      old_bill_among(accounts, other, unit)
+          == (if _rest.has(other) { 0 } else { old_bill_in(by_party, other, unit) })
+        and new_bill_among(accounts, other, unit)
+          == (if _rest.has(other) { 0 } else { new_bill_in(by_party, other, unit) })
+    }
+
+    account = Account.checked(party, figures)
+      else fail Unexplained { lot: bill.lot.receipt.lot, party }
+    accounts.push(account)
+  }
+
+  accounts
 }

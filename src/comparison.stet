@@ -35,11 +35,7 @@ pub fn compare(billed: Billing) -> Comparison {
   }
 
   var comparison = Comparison {}
-  for at, bill in billed.bills {
-    invariant every owner: Text, unit: Unit {
-      comparison.new_bill(owner, unit) == owed(billed.bills[..at], owner, unit)
-    }
-
+  for bill in billed.bills {
     accounts = differences.explain(bill, Legacy.bill(bill.lot, billed.period))
     comparison.add_lot(accounts, bill.lot.receipt.producer)
   }

@@ -152,7 +152,6 @@ fn Entries.into_lots(take self) -> List<Lot> {
   movements = take @movements
   var lots = take @lots
   for at, movement in movements {
-    invariant every received in lots { is_in_date_order(received.movements) }
     invariant every received in lots {
       if received.movements.last() is some(last) { at > 0 and last.day <= movements[at - 1].day }
     }

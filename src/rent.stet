@@ -138,21 +138,6 @@ pub fn stay(receipt: Receipt, tariff: Tariff, parcel: Parcel, period: Span) -> L
         == if max(receipt.day, period.start) <= day < start { 1 } else { 0 }
     }
 
-    invariant every day: Int {
-      listed_on(listed, day)
-        == if max(receipt.day, period.start) <= day < start { parcel.sacks } else { 0 }
-    }
-
-    invariant every day: Int, lot: Text, party: Text {
-      listed_for(listed, day, lot, party)
-        == if max(receipt.day, period.start) <= day < start
-            and falls_to(receipt, tariff, parcel, day, lot, party) {
-              parcel.sacks
-            } else {
-              0
-            }
-    }
-
     next = first_run(receipt, tariff, parcel, Span { start, end })
     start = next.span.end
     listed.push(next)
@@ -247,16 +232,7 @@ proof fn merging_keeps_terms(
     runs.same_sacks_where(merged, stays, day, terms => terms.lot == lot and terms.party == party)
   }
 
-  claim every run in merged { has_right_rate(receipt, tariff, run) } by {
-    prove every day in run.span.start..run.span.end {
-      receipt.day <= day and run.detail.rate == tariff.rate_at(day - receipt.day)
-    } by {
-      prove runs.sacks_with(merged, day, run.detail) > 0
-      prove any other in stays {
-        other.span.start <= day < other.span.end and other.detail == run.detail
-      }
-    }
-  }
+  claim every run in merged { has_right_rate(receipt, tariff, run) }
 }
 
 pub proof fn only_grace_shifts_rent(

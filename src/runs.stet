@@ -38,8 +38,10 @@ pub proof fn same_sacks_where<T: Key + Copy>(
   if (a + b).first() is some(first) {
     rest_a = a.filter(run => run.detail != first.detail)
     rest_b = b.filter(run => run.detail != first.detail)
+
+    // Taking one detail out of both sides lowers them alike, and leaves fewer runs.
     without_detail(a, day, first.detail, matches)
-    without_detail(b, day, first.detail, matches)
+    without_detail(b, day, first.detail, matches)  // The same for b.
     same_sacks_where(rest_a, rest_b, day, matches)
   }
 }

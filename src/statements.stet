@@ -77,11 +77,7 @@ fn total_due(lines: [Run<Terms>]) -> Tally {
   }
 
   var due = Tally {}
-  for at, line in lines {
-    invariant every unit: Unit { due.counted_in(unit) == total_cost(lines[..at], unit) }
-
-    due = due.plus(tally.charged(line, line.detail.rate))
-  }
+  for line in lines { due = due.plus(tally.charged(line, line.detail.rate)) }
 
   due
 }

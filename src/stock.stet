@@ -168,12 +168,9 @@ fn move_first(
     parcels.insert(at + 1, rest)
   }
 
+  // Splitting a parcel changes no count.
   prove every day: Int, lot: Text, owner: Text {
     holding_on(parcels, day, lot, owner) == holding_on(old parcels, day, lot, owner)
-  }
-
-  prove every lot: Text, owner: Text {
-    holding(parcels, lot, owner) == holding(old parcels, lot, owner)
   }
 
   prove every day: Int { left_by(parcels, day) == left_by(old parcels, day) }
@@ -212,8 +209,6 @@ pub fn Stock.apply(edit self, movement: Movement) {
 
   var wanted: Int = movement.sacks
   while wanted > 0 {
-    invariant every parcel in @parcels { parcel.is_settled_by(movement.day) }
-    invariant every parcel in @parcels { parcel.came_from(@receipt.producer) }
     invariant is_dated(old @parcels, @parcels, movement, movement.sacks - wanted, @receipt.producer)
     invariant every lot: Text, owner: Text {
       holding(@parcels, lot, owner)

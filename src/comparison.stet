@@ -34,6 +34,23 @@ pub fn compare(billed: Billing) -> Comparison {
     }
   }
 
+  // Their old bills come to what the old module answered, when it was asked about the same lots.
+  claim if succeeds {
+    Legacy.bill.calls.map(call => call.args.lot) == billed.bills.map(bill => bill.lot)
+  }
+
+  claim before Legacy.bill(_, period) { period == billed.period }
+  claim if succeeds {
+    every owner: Text, unit: Unit {
+      result.old_bill(owner, unit)
+        == Legacy.bill.calls.sum(call => if call.result is some(charges) {
+          differences.charged_before(charges, owner, unit)
+        } else {
+          0
+        })
+    }
+  }
+
   var comparison = Comparison {}
   for bill in billed.bills {
     accounts = differences.explain(bill, Legacy.bill(bill.lot, billed.period))

@@ -1,4 +1,6 @@
 // Bills each lot for a period, and sets aside those whose stock doesn't add up.
+part proofs/billing
+
 import ./days { Span }
 import ./lot { Lot, balance_on, collected_by, is_in_date_order, is_sound, sold_by }
 import ./rent { Terms, listed_for, listed_on }
@@ -85,6 +87,8 @@ pub spec fn Bill.gives_grace(self, period: Span) -> Bool {
   }
 }
 
+// Rules 1 to 4 of NOTES.md. The first two parts say exactly who pays, by way of the histories. The
+// others say what mustn't happen to an owner, from the ledger's rows alone.
 pub spec fn Bill.is_right(self, period: Span) -> Bool {
   stock.follows(@stock.parcels, @lot.receipt, @lot.movements)
     and rent.lists_each_day(@lines, @lot.receipt, @lot.tariff, @stock.parcels, period)
@@ -107,25 +111,6 @@ pub fn bill_lot(received: Lot, period: Span) -> Bill {
   bill = Bill { lot: received, stock: followed, lines }
   proof owners_are_charged(bill, period)
   bill
-}
-
-proof fn owners_are_charged(bill: Bill, period: Span) {
-  spec receipt = bill.lot.receipt
-  spec parcels = bill.stock.parcels
-
-  require bill.stock.receipt == receipt, stock.follows(parcels, receipt, bill.lot.movements)
-  require rent.lists_each_day(bill.lines, receipt, bill.lot.tariff, parcels, period)
-
-  claim bill.charges_owners(period)
-
-  prove every day: Int, lot: Text, party: Text {
-    if bill.covers(period, day) {
-      gap = listed_for(bill.lines, day, lot, party) - stock.holding_on(parcels, day, lot, party)
-      gap.abs() <= stock.auctioned(parcels, day - bill.lot.tariff.grace_days + 1, day)
-    }
-  } by {
-    rent.only_grace_shifts_rent(receipt, bill.lot.tariff, parcels, day, lot, party)
-  }
 }
 
 pub fn bill_lots(lots: [Lot], period: Span) -> Billing {

@@ -10,6 +10,7 @@ pub fn History.latest(self) -> Str {
   if @changes.last() is some(change) { change.name } else { @original }
 }
 
+// The latest change was made by the close of this day.
 pub spec fn History.is_settled_by(self, day: Int) -> Bool {
   if @changes.last() is some(change) { change.day <= day } else { true }
 }

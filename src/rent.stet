@@ -1,4 +1,6 @@
 // The new billing: who pays for each sack on each day, and at what rate.
+part proofs/rent
+
 import ./days { Boundary, Span }
 import ./lot { Receipt }
 import ./runs { Run, sacks_where }
@@ -174,6 +176,7 @@ pub spec fn lists_each_day(
     }
 }
 
+// How many of the parcels' sacks fall to this party on a day, under this lot number.
 pub spec fn falling_to(
   receipt: Receipt,
   tariff: Tariff,
@@ -208,45 +211,4 @@ pub fn lines(
   merged = runs.merge(stays)
   proof merging_keeps_terms(stays, merged, receipt, tariff)
   merged
-}
-
-proof fn merging_keeps_terms(
-  stays: [Run<Terms>],
-  merged: [Run<Terms>],
-  receipt: Receipt,
-  tariff: Tariff,
-) {
-  require every day: Int, terms: Terms {
-    runs.sacks_with(merged, day, terms) == runs.sacks_with(stays, day, terms)
-  }
-
-  require every run in stays { has_right_rate(receipt, tariff, run) }
-
-  claim every day: Int { listed_on(merged, day) == listed_on(stays, day) } by {
-    runs.same_sacks_where(merged, stays, day, _ => true)
-  }
-
-  claim every day: Int, lot: Text, party: Text {
-    listed_for(merged, day, lot, party) == listed_for(stays, day, lot, party)
-  } by {
-    runs.same_sacks_where(merged, stays, day, terms => terms.lot == lot and terms.party == party)
-  }
-
-  claim every run in merged { has_right_rate(receipt, tariff, run) }
-}
-
-pub proof fn only_grace_shifts_rent(
-  receipt: Receipt,
-  tariff: Tariff,
-  parcels: [Parcel],
-  day: Boundary,
-  lot: Str,
-  party: Str,
-) {
-  require every parcel in parcels { parcel.came_from(receipt.producer) }
-
-  spec gap = falling_to(receipt, tariff, parcels, day, lot, party)
-    - stock.holding_on(parcels, day, lot, party)
-  spec in_grace = stock.auctioned(parcels, day - tariff.grace_days + 1, day)
-  claim 0 - in_grace <= gap <= in_grace
 }

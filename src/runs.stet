@@ -1,4 +1,6 @@
 // Sack-days are counted in runs, so the work doesn't grow with the number of sacks or days.
+part proofs/runs
+
 import ./days { Span }
 import ./lot { Sacks }
 
@@ -23,45 +25,6 @@ pub spec fn sacks_where<T: Key + Copy>(runs: [Run<T>], day: Int, matches: fn(T) 
   })
 }
 
-// Runs that agree on each detail agree on any group of details, such as all of one party's.
-pub proof fn same_sacks_where<T: Key + Copy>(
-  a: [Run<T>],
-  b: [Run<T>],
-  day: Int,
-  matches: fn(T) -> Bool,
-) {
-  require every detail: T { sacks_with(a, day, detail) == sacks_with(b, day, detail) }
-  decreases a.size + b.size
-
-  claim sacks_where(a, day, matches) == sacks_where(b, day, matches)
-
-  if (a + b).first() is some(first) {
-    rest_a = a.filter(run => run.detail != first.detail)
-    rest_b = b.filter(run => run.detail != first.detail)
-
-    // Taking one detail out of both sides lowers them alike, and leaves fewer runs.
-    without_detail(a, day, first.detail, matches)
-    without_detail(b, day, first.detail, matches)  // The same for b.
-    same_sacks_where(rest_a, rest_b, day, matches)
-  }
-}
-
-proof fn without_detail<T: Key + Copy>(
-  runs: [Run<T>],
-  day: Int,
-  detail: T,
-  matches: fn(T) -> Bool,
-) {
-  spec rest = runs.filter(run => run.detail != detail)
-  claim every other: T {
-    sacks_with(rest, day, other) == if other == detail { 0 } else { sacks_with(runs, day, other) }
-  }
-
-  claim sacks_where(runs, day, matches)
-    == sacks_where(rest, day, matches)
-      + if matches(detail) { sacks_with(runs, day, detail) } else { 0 }
-}
-
 // How many sacks there are on a day, given the change in their number on each day.
 spec fn level(changes: [MapEntry<Int, Int>], day: Int) -> Int {
   changes.sum(change => if change.key <= day { change.value } else { 0 })
@@ -75,6 +38,7 @@ spec fn level_of<T: Key + Copy>(
   if changes_by_detail.get(detail) is some(changes) { level(changes.entry_list(), day) } else { 0 }
 }
 
+// For each detail, returns how much the number of sacks changes on each day.
 fn changes_in<T: Key + Copy>(runs: [Run<T>]) -> Map<T, Map<Int, Int>> {
   claim every day: Int, detail: T {
     level_of(result, day, detail) == sacks_with(runs, day, detail)

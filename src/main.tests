@@ -1,6 +1,6 @@
 // These tests run the real main, with the real Python module, on a simulated machine.
 import server/scenarios { CommandResult, run_command, write_file }
-import ./fixtures { bill_as_in, printed_number }
+import ./fixtures { bill_as_in, printed_cells, printed_number }
 import ./legacy { Legacy }
 import ./model { Draw, Model }
 
@@ -179,5 +179,45 @@ test "a generated ledger has the model's period, exit code and faulty rows" (dra
       expect expected.csv.lines()[line - 1] == fault.row.text
       expect complaints[position].ends_with("holds {fault.held} on {model.date(fault.row.day)}.")
     }
+  })
+}
+
+test "someone who collects from a lot that was never theirs is told that it's stopped"
+    with scenarios {
+  with_ledger("2026-10-01,collect,K101,1,Zanzibar Teas,,", () => {
+    outcome = run_command("statements ledger.csv")
+    expect outcome.exit_code == 1
+    expect outcome.stdout.contains("Statement for Zanzibar Teas\nLot K101, with any lots divided")
+  })
+}
+
+test "differences are listed even if they cancel out" with scenarios {
+  swap = """
+    date,event,lot,sacks,owner,to,grade
+    2026-09-01,receive,A,5,Farm,,PD
+    2026-09-01,sell,A,5,Farm,Ann,
+    2026-09-01,sell,A,5,Ann,Bob,
+    2026-09-01,receive,B,5,Farm,,PD
+    2026-09-01,sell,B,5,Farm,Bob,
+    2026-09-01,sell,B,5,Bob,Ann,
+    """
+  with_ledger("", () => {
+    write_file("swap.csv", swap)
+    printed = run_command("compare swap.csv --through 2026-09-16").stdout
+    lines = printed.split_text("\n\n").list()[2].lines()
+    expect lines[2..].map(line => printed_cells(line).join("|")) == [
+      "Old bill|10|10.00",
+      "A|2026-09-15|2026-09-16|5|1.00|-|-10|-10.00|bought on resale, now charged to Bob",
+      "B|2026-09-15|2026-09-16|5|-|1.00|+10|+10.00|bought on resale, was charged to Bob",
+      "New bill|10|10.00",
+    ]
+  })
+}
+
+test "a very large lot is followed to the sack" with scenarios {
+  rows = "2026-11-05,receive,V1,5000000001,Vast,,PD\n2026-11-13,collect,V1,4999999999,Vast,,"
+  with_ledger(rows, () => {
+    lines = run_command("statements ledger.csv").stdout.lines()
+    expect printed_cells(lines[lines.size - 1]) == ["Due", "5,000,000,003", "5,000,000,003.00"]
   })
 }

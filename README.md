@@ -52,13 +52,33 @@ A collection larger than the owner's remaining stock stops that lot from being b
 
 ## What's proved and what's tested
 
-Proved, for any rates:
+The proofs begin with the ledger's rows once they've been read, and end with the figures that are about to be printed. They hold for any rates, and for any run that doesn't crash.
+
+Proved, about stock:
+- Each row is given to exactly one received lot, and each lot's rows are in date order.
 - Selling, dividing and collecting never make or lose a sack. Each takes exactly its sacks from the owner's stock, gives them to the buyer or the new lot if there is one, and changes nobody else's.
-- A lot isn't billed if any of its rows takes more than the owner has left.
-- Given a sack's history, each of its days in storage during the period is listed exactly once, as free or charged to one party, and no other day is listed.
-- That day's rate goes by the time since the tea arrived, whatever sales and divisions it has been through.
-- The producer pays until the grace period ends, and from then on the owner that the history gives for that day.
+- A lot is stopped if one of its rows is dated before it arrived, or takes more than the earlier rows left that owner. Every other lot is billed, once, whatever lots are beside it.
+- The sacks' histories have the ledger's dates: on every day since the tea arrived, they give each owner the stock that the rows up to that day add up to.
+
+Proved, about a lot's bill, after its lines are merged:
+- Each day of the period lists the sacks that have arrived less those that have been collected, each as free or charged to one party. No other day is listed.
+- A day's rate goes by the time since the tea arrived, whatever sales and divisions it has been through.
+- The producer pays for a sack until the grace period after its first sale ends, and from then on the owner that its history gives for that day.
+- A buyer never pays for more sacks than the ledger gives them that day, or than the producer had sold a whole grace period earlier. Once every sale by the producer so far is past its grace period, everyone pays for exactly the sacks that they own.
+
+Proved, about the reports' figures:
+- An owner's statement has each of their lines from every billed lot once, and nobody else's. What's due is the exact sum of those lines.
+- In the comparison, an owner's new bills as a producer and as a buyer come to that same sum. Their old bills come to what the old module answered for the same lots and period.
+- An owner's old bill plus their listed differences is their new bill, over all of their lots. This rests on the check below.
+- A row of the summary is the sum of the owners that are put in it, and its change is the sum of their listed differences.
 
 Checked on every comparison: for each owner and lot, the old bill plus the listed differences is the new bill, in sack-days and in cents. If it isn't, nothing is printed.
 
-Only tested: the Python; reading the ledger; choosing which sacks move, dating their histories and looking up who holds a sack; that a sound lot is never stopped; adding the days up into reports; and the reason given for each difference. Generated ledgers are compared with a model that walks the warehouse one sack and one day at a time. A ledger of 50,000 lots and 350,000 rows takes about 4 seconds and 400 MB to compare.
+Only tested:
+- The Python, and that each lot gets its grade's rates.
+- Reading the CSV, matching names, finding the received lot that a row belongs to, and the order of one day's rows.
+- Choosing which of an owner's sacks move, and working out the period from the command line.
+- The basis given for each line, and the dates, rates and reason given for each difference. That the differences always add up, so that the check passes.
+- Who counts as a producer, which owners go in each row of the summary, the total of free days, the notices of stopped lots, and all printing.
+
+For these, generated ledgers go through a model, src/model.tests, that walks the warehouse one sack and one day at a time. They have up to four lots that share owners, with three grades, shuffled rows, mistakes, and periods that begin or end among the rows. Both printed reports are read back and compared with the model, sack-day by sack-day. A ledger of 50,000 lots and 350,000 rows takes about 4 seconds and 400 MB to compare.

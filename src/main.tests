@@ -221,3 +221,18 @@ test "a very large lot is followed to the sack" with scenarios {
     expect printed_cells(lines[lines.size - 1]) == ["Due", "5,000,000,003", "5,000,000,003.00"]
   })
 }
+
+test "a mistyped year in a stopped lot doesn't lengthen anyone else's bill" with scenarios {
+  rows = """
+    2026-10-29,receive,P1,10,Zanzibar Teas,,PD
+    2062-09-02,receive,N7,20,Tinderet Estate,,PD
+    2026-10-01,collect,N7,20,Tinderet Estate,,
+    """
+  with_ledger(rows, () => {
+    outcome = run_command("statements ledger.csv")
+    lines = outcome.stdout.lines()
+    expect printed_cells(lines[lines.size - 1]) == ["Due", "10", "10.00"]
+    expect lines[0] == "Rent from 2026-09-01 through 2026-11-05, in KES"
+    expect outcome.exit_code == 1
+  })
+}

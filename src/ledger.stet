@@ -3,7 +3,7 @@ import csv
 import time
 import unicode
 import ./days { Day }
-import ./lot { Action, Lot, Movement, Receipt, Sacks, is_in_date_order }
+import ./lot { Action, Lot, Movement, Receipt, Sacks, is_in_date_order, is_sound }
 import ./names { Names }
 import ./tariff { Tariff }
 
@@ -185,8 +185,21 @@ pub fn read(text: Str, tariffs: Map<Text, Tariff>) -> Ledger {
   Ledger { lots: entries.into_lots() }
 }
 
+spec fn Ledger.has_billed_row_on(self, day: Int) -> Bool {
+  @lots.any(received => is_sound(received.receipt, received.movements) and received.has_row_on(day))
+}
+
 // Returns the days of the earliest and the latest rows, or none if there are no rows.
 pub fn Ledger.first_and_last_days(self) -> (Day, Day)? {
+  claim (result is none) == @lots.is_empty()
+
+  // These days take in every row of the lots that are billed, and no stopped lot stretches them.
+  claim every day: Int {
+    if @has_billed_row_on(day) and result is some((first, last)) {
+      first <= day <= last and @has_billed_row_on(first) and @has_billed_row_on(last)
+    }
+  }
+
   dated = @lots.flat_map(
     received => received.movements.map(movement => movement.day) + [received.receipt.day]
   )

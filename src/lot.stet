@@ -32,6 +32,10 @@ pub spec fn is_in_date_order(movements: [Movement]) -> Bool {
   every at in 1..movements.size { movements[at - 1].day <= movements[at].day }
 }
 
+pub spec fn Lot.has_row_on(self, day: Int) -> Bool {
+  @receipt.day == day or @movements.any(movement => movement.day == day)
+}
+
 // How moving this many sacks should change an owner's stock in a lot.
 pub spec fn gain(movement: Movement, sacks: Int, lot: Str, owner: Str) -> Int {
   is_source = lot == movement.lot and owner == movement.owner

@@ -16,7 +16,7 @@ SPEC.md is a short brief, so these were decided here. Each changes who pays what
 3. The producer pays until the grace period after the auction ends. From then on, whoever owns the sack that day pays.
 4. Dividing or reselling a lot never resets its age: a day costs the old module's rate for the time since the tea arrived.
 5. Selling, dividing and collecting never make or lose a sack.
-6. A collection larger than the owner's remaining stock stops that lot from being billed, and no other lot.
+6. A collection larger than the owner's remaining stock stops that lot from being billed, and no other lot. The others are billed as if it weren't in the ledger.
 7. Every difference is explained: my old bill plus the listed differences is my new bill, to the sack-day and to the cent.
 
 ## Other rules
@@ -25,7 +25,7 @@ SPEC.md is a short brief, so these were decided here. Each changes who pays what
 - When an owner moves only some of their sacks in a lot, those that were auctioned first go first, and unsold ones last.
 - Selling or dividing off more than the owner holds stops a lot as a collection does. So does a row dated before the lot arrived or was divided off. Only a lot's first such row is reported.
 - A stopped lot is named on the statement of each of its owners, and is left out of both sides of the comparison.
-- The default period goes by all of the ledger's rows, including a stopped lot's.
+- If every lot is stopped, the default period goes by their rows, since nothing is charged.
 - The whole ledger is refused if it has no rows, or if a row can't be read, has an unknown grade, sells to the seller, creates a lot number a second time or names one that's never created.
 - Names and lot numbers that differ only in case or spacing are the same, and are printed as they were first spelled in the file. Spacing is any number of spaces, before, after or inside, no-break and other Unicode spaces included: `K 101` is `K101`. Punctuation and accents count, so `K-101` is another lot. A tab or a line break inside a name is refused.
 - Other columns are ignored, and so is `grade` on any row but a receipt.

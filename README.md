@@ -25,7 +25,7 @@ Building needs Python 3.11 or later and a C compiler. Keep tmp/main.foreign besi
       Pwani Exports        1,480  2,280.00        440    744.00     -1,040  -1,536.00
     Everyone               2,320  3,288.00      1,540  2,265.00       -780  -1,023.00
 
-The period includes both of its dates. By default it runs from the ledger's earliest date through its latest.
+The period includes both of its dates. By default it runs from the ledger's earliest date through its latest, leaving out the rows of any stopped lots.
 
 ## The ledger
 

@@ -5,9 +5,11 @@ import unicode
 import ./days { Day }
 import ./lot { Action, Lot, Movement, Receipt, Sacks, is_in_date_order, is_sound }
 import ./names { Names }
+import ./stock
 import ./tariff { Tariff }
 
-pub data Ledger { lots: List<Lot> }
+pub type Ledger { pub readonly lots: List<Lot> }
+  claim every received in @lots { is_in_date_order(received.movements) }
 
 pub data InvalidLedger { message: Text }
 
@@ -170,10 +172,6 @@ fn Entries.into_lots(take self) -> List<Lot> {
 }
 
 pub fn read(text: Str, tariffs: Map<Text, Tariff>) -> Ledger {
-  claim if succeeds {
-    every received in result.lots { is_in_date_order(received.movements) }
-  }
-
   entries = read_entries(text, tariffs) catch e {
     fail match e {
       InvalidLedger(problem) => problem
@@ -189,7 +187,8 @@ spec fn Ledger.has_billed_row_on(self, day: Int) -> Bool {
   @lots.any(received => is_sound(received.receipt, received.movements) and received.has_row_on(day))
 }
 
-// Returns the days of the earliest and the latest rows, or none if there are no rows.
+// Returns the days of the earliest and the latest rows, or none if there are no rows. A stopped
+// lot's dates may be what's wrong with it, so they count only if there's nothing to bill.
 pub fn Ledger.first_and_last_days(self) -> (Day, Day)? {
   claim (result is none) == @lots.is_empty()
 
@@ -200,7 +199,25 @@ pub fn Ledger.first_and_last_days(self) -> (Day, Day)? {
     }
   }
 
-  dated = @lots.flat_map(
+  billable = @lots.filter(received => stock.adds_up(received.receipt, received.movements))
+  prove every day: Int {
+    @has_billed_row_on(day) == billable.any(received => received.has_row_on(day))
+  }
+
+  if billable.is_empty() { date_range(@lots) } else { date_range(billable) }
+}
+
+fn date_range(lots: [Lot]) -> (Day, Day)? {
+  claim (result is none) == lots.is_empty()
+  claim if result is some((first, last)) {
+    lots.any(received => received.has_row_on(first))
+      and lots.any(received => received.has_row_on(last))
+      and every received in lots, day: Int {
+        if received.has_row_on(day) { first <= day <= last }
+      }
+  }
+
+  dated = lots.flat_map(
     received => received.movements.map(movement => movement.day) + [received.receipt.day]
   )
 

@@ -21,8 +21,8 @@ type Command =
   | compare(ledger: cli.File, Period)     // explain how that differs from the old billing
 
 data Period {
-  from: time.Date?,     // the first day to bill, by default the ledger's first
-  through: time.Date?,  // the last day to bill, by default the ledger's last
+  from: time.Date?,     // the first day to bill, by default the billed lots' first
+  through: time.Date?,  // the last day to bill, by default the billed lots' last
 }
 
 Command is cli.Cli

@@ -35,7 +35,7 @@ pub data Delivery {
 
 pub type Deliveries = List<Delivery> where 1 <= it.size <= 4
 
-// `shuffle` orders the ledger's rows. Without a date, the period goes to the first or the last row.
+// `shuffle` orders the ledger's rows. Without a date, the period goes by the billed lots' rows.
 pub data Season { deliveries: Deliveries, shuffle: Int, from: Date?, through: Date? }
 
 // Generated seasons shrink well, but most are small and quiet, so half are drawn evenly from a
@@ -298,7 +298,8 @@ pub fn Model.new(season: Season) -> Model {
   var lots = List<ModelLot>()
   for position, delivery in season.deliveries { lots.push(ModelLot("K{position}", delivery)) }
   rows = lots.flat_map(lot => lot.rows)
-  dated = rows.map(row => row.day).sorted()
+  billed_rows = lots.filter(lot => lot.fault is none).flat_map(lot => lot.rows)
+  dated = (if billed_rows.is_empty() { rows } else { billed_rows }).map(row => row.day).sorted()
   first_day: Int = season.from else dated[0]
   last_day: Int = season.through else dated[dated.size - 1]
   for edit lot in lots {

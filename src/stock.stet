@@ -245,3 +245,13 @@ pub fn Stock.after(receipt: Receipt, movements: [Movement]) -> Stock {
 
   stock
 }
+
+// Returns false for a lot that has to be stopped.
+pub fn adds_up(receipt: Receipt, movements: [Movement]) -> Bool {
+  proved require is_in_date_order(movements)
+
+  claim result == is_sound(receipt, movements)
+
+  _ = Stock.after(receipt, movements) catch Shortfall(_) { return false }
+  true
+}

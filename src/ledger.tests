@@ -67,3 +67,8 @@ test "a row that makes no sense is refused with its line" {
 }
 
 expect read_leaf("") fails InvalidLedger { message: "line 1: the header has no `date` column" }
+
+test "ditto marks in an ignored column don't swallow a row" {
+  rows = "1970-01-02,collect,K1,30,Farm,,\"\n1970-01-03,collect,K1,30,Farm,,\"\n"
+  expect refusal(rows).starts_with("line 3: a quote")
+}

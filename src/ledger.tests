@@ -72,3 +72,37 @@ test "ditto marks in an ignored column don't swallow a row" {
   rows = "1970-01-02,collect,K1,30,Farm,,\"\n1970-01-03,collect,K1,30,Farm,,\"\n"
   expect refusal(rows).starts_with("line 3: a quote")
 }
+
+table Note  | text: Str                          | has_stray_quote: Bool {
+  plain     | "wet"                              | false
+  quoted    | "\"wet, torn, light, old, dusty, musty, mixed, 5\"\" hole\"" | false
+  two_lines | "\"wet, torn\nrebagged, weighed\"" | false
+  ditto     | "\""                               | true
+  unclosed  | "\"wet"                            | true
+  inches    | "hole of 5\""                      | true
+}
+
+type Column = Int where 0 <= it <= 7
+
+fn with_cell(row: Str, column: Column, cell: Str) -> Text {
+  var cells = row.split(',').list()
+  cells.insert(column, cell)
+  "{cells.join(",")}\n"
+}
+
+test "no note makes a row vanish, and only a stray quote is refused" (
+  notes: List<Note>,
+  column: Column,
+) {
+  var text = with_cell(opening.lines()[0], column, "note")
+  for number, note in notes {
+    text.add(with_cell("1970-01-01,receive,K{number},40,Farm,,BP1", column, note.text))
+  }
+
+  accepted = read_leaf(text) catch _ {
+    expect notes.any(note => note.has_stray_quote)
+    return
+  }
+
+  expect accepted.lots.size == notes.size
+}

@@ -115,8 +115,17 @@ fn Entries.origins(self) -> Map<Text, Int> {
   origins
 }
 
+// Two stray quotes, such as ditto marks, make one cell of the rows between them. That leaves a line
+// break and a whole row's commas inside the cells, which a real note hardly ever has.
+fn check_quotes(cells: [Text], line: Int) {
+  if cells.any(cell => cell.has('\n')) and cells.join("").count(",") >= cells.size - 1 {
+    fail invalid(line, "a quote runs on into the next row, as a ditto mark does")
+  }
+}
+
 fn read_entries(text: Str, tariffs: Map<Text, Tariff>) -> Entries {
   var reader = csv.named_reader(text, ','), entries = Entries {}
+  check_quotes(reader.names, reader.line)
   reader.rename_columns(name => name.trim().lower_ascii())
   for column in csv.column_names<Row>() {
     if not reader.names.has(column) { fail invalid(1, "the header has no `{column}` column") }
@@ -124,6 +133,7 @@ fn read_entries(text: Str, tariffs: Map<Text, Tariff>) -> Entries {
 
   while reader.next() {
     if reader.row.all(cell => cell.is_blank()) { continue }
+    check_quotes(reader.row, reader.line)
     entries.add(reader.decode<Row>(csv.RecordOptions { trim_cells: true }), reader.line, tariffs)
   }
 

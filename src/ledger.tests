@@ -70,7 +70,11 @@ expect read_leaf("") fails InvalidLedger { message: "line 1: the header has no `
 
 test "ditto marks in an ignored column don't swallow a row" {
   rows = "1970-01-02,collect,K1,30,Farm,,\"\n1970-01-03,collect,K1,30,Farm,,\"\n"
-  expect refusal(rows).starts_with("line 3: a quote")
+  problem = "a quote runs on into the next row, as a ditto mark does"
+  expect refusal(rows) == "line 3: {problem}"
+
+  in_header = opening.replace("\n", ",\"\n")
+  expect read_leaf(in_header) fails InvalidLedger { .. }
 }
 
 table Note  | text: Str                          | has_stray_quote: Bool {

@@ -110,3 +110,9 @@ test "no note makes a row vanish, and only a stray quote is refused" (
 
   expect accepted.lots.size == notes.size
 }
+
+test "a zero-width space doesn't open a second account, and isn't a name" {
+  rows = "1970-01-02,sell,K1,1,Farm,Ann,\n1970-01-02,sell,K1,1,Farm,Ann\u{200b},"
+  expect read_leaf(opening + rows).lots[0].owners().keys() == ["Farm", "Ann"]
+  expect refusal("1970-01-02,sell,K1,1,Farm,\u{200b},") == "line 3: `to` is empty"
+}

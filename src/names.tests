@@ -12,6 +12,10 @@ table Gap    | text: Str {
   double     | "  "
   no_break   | "\u{a0}"
   full_width | "\u{3000}"
+  zero_width | "\u{200b}"
+  joiner     | "\u{2060}"
+  byte_order | "\u{feff}"
+  soft_break | "\u{ad}"
 }
 
 data Keystroke { gap: Gap, symbol: Symbol, is_upper: Bool }

@@ -41,14 +41,14 @@ fn invalid(line: Int, problem: Str) -> InvalidLedger {
   InvalidLedger { message: "line {line}: {problem}" }
 }
 
-fn read_name(edit names: Names, cell: Str, column: Str, line: Int) -> Text {
+fn read_name(edit known: Names, cell: Str, column: Str, line: Int) -> Text {
   name = unicode.trim(cell)
-  if name.is_empty() { fail invalid(line, "`{column}` is empty") }
+  if names.is_blank(name) { fail invalid(line, "`{column}` is empty") }
   if name.chars.any(char => char.is_unsafe_to_print()) {
     fail invalid(line, "`{column}` has a control character")
   }
 
-  names.add(name)
+  known.add(name)
 }
 
 fn Entries.create_number(edit self, number: Str, line: Int) {

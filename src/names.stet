@@ -5,13 +5,20 @@ pub type Names { spellings: Map<Text, Text> }
 
 pub fn Names.new() -> Names { Names { spellings: Map() } }
 
+// Pasted text can bring characters that nobody sees, such as zero-width spaces.
+fn visible(name: Str) -> Text {
+  unicode.split_where(name, char => unicode.is_default_ignorable(char)).join("")
+}
+
 // Every space is ignored, wherever it is, so "K 101" is "K101".
-fn key(name: Str) -> Text { unicode.name_key(unicode.words(name).join("")) }
+fn key(name: Str) -> Text { unicode.name_key(unicode.words(visible(name)).join("")) }
+
+pub fn is_blank(name: Str) -> Bool { visible(name).is_blank() }
 
 // Returns the name as it was first spelled.
 pub fn Names.add(edit self, name: Str) -> Text { @spellings.get_or_insert(key(name), name) }
 
 // Sorts word by word, so "Tea Traders" comes before "Teapot".
 pub fn in_order(names: [Text]) -> List<Text> {
-  names.sorted_by(name => unicode.name_key(unicode.words(name).join(" ")))
+  names.sorted_by(name => unicode.name_key(unicode.words(visible(name)).join(" ")))
 }

@@ -116,3 +116,8 @@ test "a zero-width space doesn't open a second account, and isn't a name" {
   expect read_leaf(opening + rows).lots[0].owners().keys() == ["Farm", "Ann"]
   expect refusal("1970-01-02,sell,K1,1,Farm,\u{200b},") == "line 3: `to` is empty"
 }
+
+test "a grade with small letters on the rate card can be received" {
+  tariffs: Map<Text, Tariff> = Map.of_pairs([("Dust1", leaf_tariff)])
+  expect read(opening.replace("BP1", "Dust1"), tariffs).lots[0].grade == "Dust1"
+}

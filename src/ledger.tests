@@ -121,3 +121,25 @@ test "a grade with small letters on the rate card can be received" {
   tariffs: Map<Text, Tariff> = Map.of_pairs([("Dust1", leaf_tariff)])
   expect read(opening.replace("BP1", "Dust1"), tariffs).lots[0].grade == "Dust1"
 }
+
+table Suffix | text: Str {
+  capital    | "D"
+  small      | "d"
+  accented   | "é"
+  numbered   | " 1"
+}
+
+test "each grade on a rate card can be received, and gets its own rates" (
+  card: List<List<Suffix>>,
+) {
+  var tariffs = Map<Text, Tariff>()
+  for position, suffixes in card {
+    grade = "P" + suffixes.map(suffix => suffix.text).join("")
+    tariffs[grade] = Tariff { ..leaf_tariff, free_days: position }
+  }
+
+  for grade, tariff in tariffs {
+    received = read(opening.replace("BP1", grade), tariffs).lots[0]
+    expect received.grade == grade and received.tariff == tariff
+  }
+}

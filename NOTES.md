@@ -28,6 +28,7 @@ SPEC.md is a short brief, so these were decided here. Each changes who pays what
 - If every lot is stopped, the default period goes by their rows, since nothing is charged.
 - The whole ledger is refused if it has no rows, or if a row can't be read, has an unknown grade, sells to the seller, creates a lot number a second time or names one that's never created.
 - Names and lot numbers that differ only in case or spacing are the same, and are printed as they were first spelled in the file. Spacing is any number of spaces, before, after or inside, no-break spaces and invisible characters included: `K 101` is `K101`. Punctuation and accents count, so `K-101` is another lot. A tab or a line break inside a name is refused.
+- A grade is matched to the rate card in the same way.
 - Other columns are ignored, and so is `grade` on any row but a receipt.
 - A quoted note may have several lines. But if it also has as many commas as a whole row, the ledger is refused, since that's how a row looks between two ditto marks.
 - In the comparison, an owner is a producer for the lots that they delivered, even if they buy some back, and a buyer for the rest.

@@ -69,12 +69,11 @@ fn Entries.add(edit self, row: Row, line: Int, tariffs: Map<Text, Tariff>) {
 
   action: Action = match row.event {
     :receive => {
-      grade = row.grade.upper_ascii()
-      tariff = tariffs.get(grade)
+      grade = names.choose(tariffs.keys(), row.grade)
         else fail invalid(line, "`grade` must be one of {tariffs.keys().join(", ")}")
       @create_number(number, line)
       receipt = Receipt { day, lot: number, producer: owner, sacks: row.sacks }
-      @lots.push(Lot { receipt, grade, tariff })
+      @lots.push(Lot { receipt, grade, tariff: tariffs[grade] })
       return
     }
     :sell => {

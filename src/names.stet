@@ -18,6 +18,12 @@ pub fn is_blank(name: Str) -> Bool { visible(name).is_blank() }
 // Returns the name as it was first spelled.
 pub fn Names.add(edit self, name: Str) -> Text { @spellings.get_or_insert(key(name), name) }
 
+// Returns the choice that was meant. An exact spelling wins over one that only looks the same.
+pub fn choose(choices: [Text], name: Str) -> Text? {
+  if choices.has(name) { return name }
+  choices.first_where(choice => key(choice) == key(name))
+}
+
 // Sorts word by word, so "Tea Traders" comes before "Teapot".
 pub fn in_order(names: [Text]) -> List<Text> {
   names.sorted_by(name => unicode.name_key(unicode.words(visible(name)).join(" ")))

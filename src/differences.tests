@@ -65,3 +65,12 @@ test "an old bill that differs for no known reason is refused" {
     expect explain(bill, wrong) fails Unexplained { lot: "K1", party: "Farm" }
   }
 }
+
+test "a surcharge on a lot that was never sold isn't put down to a sale" {
+  span = Span { start: 7, end: 8 }
+  doubled = OldCharge { party: "Farm", span, sacks: 40, rate: 2.40, amount: 96 }
+  expect explain(billing.bill_lot(lot_with([]), span), [doubled]) fails Unexplained {
+    lot: "K1",
+    party: "Farm",
+  }
+}

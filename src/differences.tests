@@ -74,3 +74,27 @@ test "a surcharge on a lot that was never sold isn't put down to a sale" {
     party: "Farm",
   }
 }
+
+test "a day's rate is put down to the sale exactly when the sale accounts for it" {
+  sold = each(0, 10, 45)
+  day = each(0..50)
+  cents = each(120, 180, 240)
+
+  // With no grace period, a buyer's old rates begin on the day of the sale, with no free days.
+  var received = lot_with([on(sold, "Farm", :sell("Ann"), 40)])
+  received.tariff.grace_days = 0
+  span = Span { start: day, end: day + 1 }
+  party: Str = if day < sold { "Farm" } else { "Ann" }
+  rate = tariff.Shillings.units(cents)
+  charge = OldCharge { party, span, sacks: 40, rate, amount: rate * 40 }
+  bill = billing.bill_lot(received, span)
+
+  if day >= 7 and cents == (if day < 30 { 120 } else { 180 }) {
+    expect explain(bill, [charge])[0].figures.items.is_empty()
+  } else if day >= max(7, sold) and cents == (if day - sold < 30 { 120 } else { 180 }) {
+    expect explain(bill, [charge])[0].figures.items.map(item => item.run.detail.reason)
+      == [Reason.aged]
+  } else {
+    expect explain(bill, [charge]) fails Unexplained { .. }
+  }
+}

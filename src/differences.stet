@@ -3,10 +3,11 @@
 import ./billing { Bill, charged_to }
 import ./days { Span }
 import ./legacy { OldCharge }
+import ./lot { Lot }
 import ./rent { Basis, Terms }
 import ./runs { Run }
 import ./tally { Tally, Unit }
-import ./tariff { Rate }
+import ./tariff { Rate, Tariff }
 
 pub type Reason =
   | collected
@@ -54,8 +55,18 @@ fn Account.checked(party: Str, figures: Figures) -> Account? {
   if total == figures.new_bill { Account { party, figures } } else { none }
 }
 
-// Compares the two bills for a sack-day that was really spent in storage.
-fn compare_stored(charge: OldCharge, terms: Terms) -> List<Difference> {
+// Returns true if a charge's rate is, on each of its days, that for the time since the first sale.
+fn is_aged_from_sale(received: Lot, charge: OldCharge) -> Bool {
+  sale = received.movements.first_where(movement => movement.action is :sell(_)) else return false
+  scale = Tariff { ..received.tariff, free_days: 0 }
+  sale.day <= charge.span.start
+    and scale.rate_at(charge.span.start - sale.day) == charge.rate
+    and scale.steady_part(sale.day, charge.span) == charge.span
+}
+
+// Compares the two bills for a sack-day that was really spent in storage. Returns none if they
+// differ for no known reason.
+fn compare_stored(received: Lot, charge: OldCharge, terms: Terms) -> List<Difference>? {
   repriced = Difference {
     lot: terms.lot,
     party: terms.party,
@@ -65,9 +76,10 @@ fn compare_stored(charge: OldCharge, terms: Terms) -> List<Difference> {
   }
 
   // The old module has the same free days, so there's no known reason for it to charge for one.
-  if terms.rate is none { return [] }
+  if terms.rate is none { return none }
   if charge.party == terms.party {
-    return if terms.rate == charge.rate { [] } else { [repriced] }
+    if terms.rate == charge.rate { return [] }
+    return if is_aged_from_sale(received, charge) { [repriced] } else { none }
   }
 
   relieved = Reason.moved_to(terms.party, terms.basis)
@@ -82,9 +94,9 @@ fn differences_from(bill: Bill, charge: OldCharge) -> List<Run<Difference>> {
   var found = List<Run<Difference>>()
   for line in bill.lines {
     span = line.span.overlap(charge.span) else continue
-    for detail in compare_stored(charge, line.detail) {
-      found.push(Run { span, sacks: line.sacks, detail })
-    }
+    details = compare_stored(bill.lot, charge, line.detail)
+      else fail Unexplained { lot: bill.lot.receipt.lot, party: charge.party }
+    for detail in details { found.push(Run { span, sacks: line.sacks, detail }) }
   }
 
   for parcel in bill.stock.parcels {

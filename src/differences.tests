@@ -98,3 +98,10 @@ test "a day's rate is put down to the sale exactly when the sale accounts for it
     expect explain(bill, [charge]) fails Unexplained { .. }
   }
 }
+
+test "a rate that was right from the sale, but never rose, isn't put down to the sale" {
+  span = Span { start: 30, end: 41 }
+  bill = billing.bill_lot(lot_with([on(10, "Farm", :sell("Ann"), 40)]), span)
+  frozen = OldCharge { party: "Ann", span, sacks: 40, rate: 1.20, amount: 528 }
+  expect explain(bill, [frozen]) fails Unexplained { lot: "K1", party: "Ann" }
+}

@@ -43,3 +43,19 @@ def bill(lot, *days):
 """)
 assert compare("sacks=40").returncode == 0
 expect_failure(compare("rate=Decimal(0)"))
+
+# Whichever part of an answer has the wrong type or range, it's the old module that failed.
+for field in ["party", "first_day", "last_day", "sacks", "rate", "amount"]:
+    for value in ["None", "0.125"]:
+        expect_failure(compare(f"{field}={value}"))
+for field in ["party", "first_day", "last_day", "sacks"]:
+    expect_failure(compare(f"{field}=10**30"))
+for change in ["sacks=0", "last_day=0", "first_day=-10**9", "party=chr(0xD800)"]:
+    expect_failure(compare(change))
+
+# A huge lot can make a sound module answer with this much money, so here the ledger is blamed.
+assert compare("amount=10**30").returncode == 2
+
+for edit in ["FREE_DAYS = 7.5", "GRACE_DAYS = -1"]:
+    build_with(edit)
+    expect_failure(compare())

@@ -1,4 +1,9 @@
-"""The Python side of legacy.stet. It only converts values to and from the old module's."""
+"""The Python side of legacy.stet. It only converts values to and from the old module's.
+
+Stet panics at an answer that doesn't fit its type, but reports an exception, so raise one first.
+"""
+
+import operator
 
 import godown
 from stet import Action, Band, OldCharge, Span, Tariff, TotalTooLarge
@@ -14,15 +19,42 @@ def shillings(amount):
     return amount
 
 
+def integer(number):
+    if abs(operator.index(number)) >= 2**63:
+        raise ValueError(f"{number} is too large")
+    return number
+
+
+def text(name):
+    """Refuses anything but a string that can be written as UTF-8."""
+    return name.encode().decode()
+
+
 def tariffs():
     return {
-        grade: Tariff(
-            free_days=godown.FREE_DAYS,
-            grace_days=godown.GRACE_DAYS,
-            bands=[Band(from_age=age, rate=shillings(rate)) for age, rate in godown.scale(grade)],
+        text(grade): Tariff(
+            free_days=integer(godown.FREE_DAYS),
+            grace_days=integer(godown.GRACE_DAYS),
+            bands=[
+                Band(from_age=integer(age), rate=shillings(rate))
+                for age, rate in godown.scale(grade)
+            ],
         )
         for grade in godown.RATES
     }
+
+
+def old_charge(charge, period):
+    is_in_period = period.start <= charge.first_day <= charge.last_day < period.end
+    if not (is_in_period and charge.sacks >= 1 and charge.rate > 0):
+        raise ValueError(f"{charge} is impossible")
+    return OldCharge(
+        party=text(charge.party),
+        span=Span(start=integer(charge.first_day), end=integer(charge.last_day) + 1),
+        sacks=integer(charge.sacks),
+        rate=shillings(charge.rate),
+        amount=shillings(charge.amount),
+    )
 
 
 def bill(lot, period):
@@ -35,13 +67,5 @@ def bill(lot, period):
         sales=[(m.day, m.action.buyer) for m in lot.movements if isinstance(m.action, Action.sell)],
         collections=[(m.day, m.sacks) for m in lot.movements if m.action == Action.collect],
     )
-    return [
-        OldCharge(
-            party=charge.party,
-            span=Span(start=charge.first_day, end=charge.last_day + 1),
-            sacks=charge.sacks,
-            rate=shillings(charge.rate),
-            amount=shillings(charge.amount),
-        )
-        for charge in godown.bill(old_lot, period.start, period.end - 1)
-    ]
+    charges = godown.bill(old_lot, period.start, period.end - 1)
+    return [old_charge(charge, period) for charge in charges]

@@ -56,6 +56,6 @@ for change in ["sacks=0", "last_day=0", "first_day=-10**9", "party=chr(0xD800)"]
 # A huge lot can make a sound module answer with this much money, so here the ledger is blamed.
 assert compare("amount=10**30").returncode == 2
 
-for edit in ["FREE_DAYS = 7.5", "GRACE_DAYS = -1"]:
+for edit in ["FREE_DAYS = 7.5", "GRACE_DAYS = -1", "RATES[1] = _LEAF"]:
     build_with(edit)
     expect_failure(compare())

@@ -67,6 +67,7 @@ test "a row that makes no sense is refused with its line" {
 }
 
 expect read_leaf("") fails InvalidLedger { message: "line 1: the header has no `date` column" }
+expect read_leaf("\nx") fails InvalidLedger { message: "line 2: the header has no `date` column" }
 
 test "ditto marks in an ignored column don't swallow a row" {
   rows = "1970-01-02,collect,K1,30,Farm,,\"\n1970-01-03,collect,K1,30,Farm,,\"\n"

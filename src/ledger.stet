@@ -127,7 +127,9 @@ fn read_entries(text: Str, tariffs: Map<Text, Tariff>) -> Entries {
   check_quotes(reader.names, reader.line)
   reader.rename_columns(name => name.trim().lower_ascii())
   for column in csv.column_names<Row>() {
-    if not reader.names.has(column) { fail invalid(1, "the header has no `{column}` column") }
+    if not reader.names.has(column) {
+      fail invalid(reader.line, "the header has no `{column}` column")
+    }
   }
 
   while reader.next() {

@@ -8,6 +8,9 @@ SPEC.md is a short brief, so these were decided here. Each changes who pays what
 - **How much does too large a collection stop?** The lot as it was received, with every lot divided from it, for every owner and every period, even one that ends before the collection. The row that's wrong or missing could be any earlier one.
 - **What does the old billing do, besides charging for a whole lot until its last sack leaves?** It passes the whole lot to the first buyer, ignores later sales, and counts that buyer's rates from the sale and not from the arrival.
 - **Can two owners' names differ only by a space?** No. `Tea Co` and `TeaCo` share one statement, and so would `Jo Ann` and `Joann`, who need telling apart in some other way.
+- **May the default period run past today?** Yes, the command never reads the clock. So a collection that's mistyped as 2062, and still adds up, bills all the tea in storage through 2062. Only the heading shows it. The alternatives are to require `--through`, or to refuse rows dated in the future.
+- **Does the order of one day's rows matter?** Yes. A collection that's written above the same day's purchase stops its lot, as happens in a ledger that's sorted newest first. The alternative is to check stock only at the day's close.
+- **Which sacks does a producer sell after buying some back?** The ones bought back, so their buyer gets no grace period, even if the producer has enough unsold sacks. The alternative is to sell the unsold ones first.
 - **What are the real rates?** The brief gives none. The rates, the 7 free days and the 14 days of grace in legacy/godown.py are invented.
 
 ## Rules that must always hold
@@ -29,7 +32,7 @@ SPEC.md is a short brief, so these were decided here. Each changes who pays what
 - The whole ledger is refused if it has no rows, or if a row can't be read, has an unknown grade, sells to the seller, creates a lot number a second time or names one that's never created.
 - Names and lot numbers that differ only in case or spacing are the same, and are printed as they were first spelled in the file. Spacing is any number of spaces, before, after or inside, no-break spaces and invisible characters included: `K 101` is `K101`. Punctuation and accents count, so `K-101` is another lot. A tab or a line break inside a name is refused.
 - A grade is matched to the rate card in the same way.
-- Other columns are ignored, and so is `grade` on any row but a receipt.
+- Other columns are ignored, and so is `grade` on any row but a receipt. But no two columns may have the same heading.
 - A quoted note may have several lines. But if it also has as many commas as a whole row, the ledger is refused, since that's how a row looks between two ditto marks.
 - In the comparison, an owner is a producer for the lots that they delivered, even if they buy some back, and a buyer for the rest.
 - The comparison counts only charged sack-days. Where just the rate differs, the change in sack-days is 0, and the reason says how many were repriced.

@@ -49,15 +49,17 @@ A collection larger than the owner's remaining stock stops that lot from being b
 | 2 | The command line or the ledger is invalid, or its totals are too large to count. |
 | 3 | The old module failed, or its bill couldn't be explained. |
 | 4 | The report couldn't be written. |
+| 101 | The command crashed, or its Python process was killed. |
 
 ## What's proved and what's tested
 
-The proofs begin with the ledger's rows once they've been read, and end with the figures that are about to be printed. They hold for any rates, and for any run that doesn't crash.
+The proofs begin with the ledger's rows once they've been read, and end with the figures that are about to be printed. They hold for any rates, and for any run that prints its report. They don't show that one is printed.
 
 Proved, about stock:
 - Each row is given to exactly one received lot, and each lot's rows are in date order.
 - Selling, dividing and collecting never make or lose a sack. Each takes exactly its sacks from the owner's stock, gives them to the buyer or the new lot if there is one, and changes nobody else's.
 - A lot is stopped if one of its rows is dated before it arrived, or takes more than the earlier rows left that owner. Every other lot is billed, once, whatever lots are beside it.
+- The default period runs from the first to the last row of the lots that are billed, if any are.
 - The sacks' histories have the ledger's dates: on every day since the tea arrived, they give each owner the stock that the rows up to that day add up to.
 
 Proved, about a lot's bill, after its lines are merged:
@@ -72,13 +74,15 @@ Proved, about the reports' figures:
 - An owner's old bill plus their listed differences is their new bill, over all of their lots. This rests on the check below.
 - A row of the summary is the sum of the owners that are put in it, and its change is the sum of their listed differences.
 
-Checked on every comparison: for each owner and lot, the old bill plus the listed differences is the new bill, in sack-days and in cents. If it isn't, nothing is printed.
+Checked on every comparison: for each owner and lot, the old bill plus the listed differences is the new bill, in sack-days and in cents. Where the reason is that tea is aged from arrival, the old rate is the one for the time since the first sale. If either check fails, nothing is printed.
 
 Only tested:
 - The Python, and that each lot gets its grade's rates.
 - Reading the CSV, matching names, finding the received lot that a row belongs to, and the order of one day's rows.
-- Choosing which of an owner's sacks move, and working out the period from the command line.
-- The basis given for each line, and the dates, rates and reason given for each difference. That the differences always add up, so that the check passes.
+- Choosing which of an owner's sacks move, and applying `--from` and `--through`.
+- That each step is handed all that the one before it gave: the lots, the period, the bills, and an owner's lines to be totaled.
+- That a good ledger isn't refused, and that totals are called too large only when they are.
+- The basis given for each line, and the dates, rates and reason given for each difference. That the differences always add up, so that the checks pass.
 - Who counts as a producer, which owners go in each row of the summary, the total of free days, the notices of stopped lots, and all printing.
 
-For these, generated ledgers go through a model, src/model.tests, that walks the warehouse one sack and one day at a time. They have up to four lots that share owners, with three grades, shuffled rows, mistakes, and periods that begin or end among the rows. Both printed reports are read back and compared with the model, sack-day by sack-day. A ledger of 50,000 lots and 350,000 rows takes about 4 seconds and 400 MB to compare.
+For these, generated ledgers go through a model, src/model.tests, that walks the warehouse one sack and one day at a time. They have up to four lots that share owners, with three grades, shuffled rows, mistakes, and periods that begin or end among the rows. Both printed reports are read back and compared with the model, sack-day by sack-day. A ledger of 50,000 lots and 350,000 rows takes about 4 seconds and 400 MB to compare. Time grows faster with the rows of a single lot: one that's sold and collected in 20,000 parts takes about as long.

@@ -8,10 +8,14 @@ const example_ledger: [u8] = embed "../examples/ledger.csv"
 const example_statements: [u8] = embed "../examples/statements.txt"
 const example_comparison: [u8] = embed "../examples/comparison.txt"
 
+// Runs a scene on a machine whose ledger.csv has just this text.
+fn with_only(text: Str, scene: fn()) {
+  scenarios.run(main, autostart: false, files: [("ledger.csv", copy text.bytes)], scene)
+}
+
 // Runs a scene on a machine whose ledger.csv is the example ledger, followed by these rows.
 fn with_ledger(more_rows: Str, scene: fn()) {
-  contents = concat([example_ledger, more_rows])
-  scenarios.run(main, autostart: false, files: [("ledger.csv", contents)], scene)
+  with_only(example_ledger.utf8_lossy() + more_rows, scene)
 }
 
 fn refused(message: Str) -> CommandResult {
@@ -158,7 +162,7 @@ test "a generated ledger has the model's period, exit code and faulty rows" (dra
   if season.from is some(day) { options.add(" --from {model.date(day)}") }
   if season.through is some(day) { options.add(" --through {model.date(day)}") }
 
-  scenarios.run(main, autostart: false, files: [("ledger.csv", copy expected.csv.bytes)], () => {
+  with_only(expected.csv, () => {
     outcome = run_command("statements ledger.csv{options}")
     if expected.first_day > expected.last_day {
       expect outcome.exit_code == 2 and outcome.stdout == ""
@@ -234,5 +238,49 @@ test "a mistyped year in a stopped lot doesn't lengthen anyone else's bill" with
     expect printed_cells(lines[lines.size - 1]) == ["Due", "10", "10.00"]
     expect lines[0] == "Rent from 2026-09-01 through 2026-11-05, in KES"
     expect outcome.exit_code == 1
+  })
+}
+
+const mistyped_collection = """
+  date,event,lot,sacks,owner,to,grade
+  2026-09-01,receive,K1,10,Kericho Hills,,BP1
+  2026-09-19,collect,K1,5,Kericho Hills,,
+  2026-09-01,receive,K2,10,Nandi,,PD
+  2062-09-19,collect,K2,10,Nandi,,
+  """
+
+test "nothing is billed without --through" with scenarios {
+  command = each("statements", "compare")
+  options = each("", " --from 2026-09-01")
+  with_only(mistyped_collection, () => {
+    outcome = run_command("{command} ledger.csv{options}")
+    expect outcome.exit_code == 2 and outcome.stdout == ""
+    expect outcome.stderr.contains("--through")
+  })
+}
+
+test "a mistyped year that still adds up is billed no further than --through" with scenarios {
+  with_only(mistyped_collection, () => {
+    expect run_command("statements ledger.csv --through 2026-09-30") == CommandResult {
+      stdout: """
+        Rent from 2026-09-01 through 2026-09-30, in KES
+
+        Statement for Kericho Hills
+        Lot   From        Through     Sacks  Sack-days  Rate  Amount  Basis
+        K1    2026-09-01  2026-09-07     10         70  free    0.00  before auction
+        K1    2026-09-08  2026-09-18     10        110  1.20  132.00  before auction
+        K1    2026-09-19  2026-09-30      5         60  1.20   72.00  before auction
+        Free                                        70          0.00
+        Due                                        170        204.00
+
+        Statement for Nandi
+        Lot   From        Through     Sacks  Sack-days  Rate  Amount  Basis
+        K2    2026-09-01  2026-09-07     10         70  free    0.00  before auction
+        K2    2026-09-08  2026-09-30     10        230  1.00  230.00  before auction
+        Free                                        70          0.00
+        Due                                        230        230.00
+
+        """,
+    }
   })
 }

@@ -10,6 +10,7 @@ import ./days { Span }
 import ./differences
 import ./ledger { Ledger }
 import ./legacy
+import ./lot { is_sound }
 import ./rate_card
 import ./statements
 import ./tally
@@ -61,6 +62,22 @@ fn Period.span(self, entries: Ledger) -> Span {
 
 // Bills the ledger in a file, and prints a report of the result.
 fn print_billing<E>(file: cli.File, period: Period, report: fn(Billing) -> Text fails E) -> Exit {
+  // No row has a say in where a bill ends.
+  claim before billing.bill_lots(_, span) {
+    period.through is some(through) and span.end == through.day_number() + 1
+  }
+
+  // Nor can one lot's dates cut the first days off another's bill.
+  claim before billing.bill_lots(lots, span) {
+    if period.from is some(from) {
+      span.start == from.day_number()
+    } else {
+      every received in lots {
+        if is_sound(received.receipt, received.movements) { span.start <= received.receipt.day }
+      }
+    }
+  }
+
   text = io.read_text(file.path()) catch e { fail invalid_input("{e}") }
   tariffs = legacy.tariffs()
   entries = ledger.read(text, tariffs) catch e { fail invalid_input("{file}: {e.message}") }

@@ -284,3 +284,34 @@ test "a mistyped year that still adds up is billed no further than --through" wi
     }
   })
 }
+
+// Returns the lines of a report that charge, or explain a charge, for any lot but K0 and its parts.
+fn lines_for_other_lots(report: Str) -> List<List<Text>> {
+  report.lines()
+    .filter(line => line.starts_with("K") and not line.starts_with("K0"))
+    .map(line => printed_cells(line))
+}
+
+test "no date in one lot changes what's charged for another" (
+  draw: Draw,
+  position: Size,
+  mistyped: model.Date,
+  is_decades_out: Bool,
+) with scenarios {
+  season = draw.season()
+  expected = Model(season)
+  row = expected.lots[0].rows[position % expected.lots[0].rows.size]
+  day = if is_decades_out { mistyped * 365 } else { mistyped }
+  retyped = row.text.replace(model.date(row.day), model.date(day))
+  var options = ""
+  if season.from is some(from) { options.add(" --from {model.date(from)}") }
+  if season.through is some(through) { options.add(" --through {model.date(through)}") }
+
+  with_only(expected.csv, () => {
+    write_file("retyped.csv", expected.csv.replace(row.text, retyped))
+    for command in ["statements", "compare"] {
+      expect lines_for_other_lots(run_command("{command} retyped.csv{options}").stdout)
+        == lines_for_other_lots(run_command("{command} ledger.csv{options}").stdout)
+    }
+  })
+}

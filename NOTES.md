@@ -8,7 +8,6 @@ SPEC.md is a short brief, so these were decided here. Each changes who pays what
 - **How much does too large a collection stop?** The lot as it was received, with every lot divided from it, for every owner and every period, even one that ends before the collection. The row that's wrong or missing could be any earlier one.
 - **What does the old billing do, besides charging for a whole lot until its last sack leaves?** It passes the whole lot to the first buyer, ignores later sales, and counts that buyer's rates from the sale and not from the arrival.
 - **Can two owners' names differ only by a space?** No. `Tea Co` and `TeaCo` share one statement, and so would `Jo Ann` and `Joann`, who need telling apart in some other way.
-- **May the default period run past today?** Yes, the command never reads the clock. So a collection that's mistyped as 2062, and still adds up, bills all the tea in storage through 2062. Only the heading shows it. The alternatives are to require `--through`, or to refuse rows dated in the future.
 - **Does the order of one day's rows matter?** Yes. A collection that's written above the same day's purchase stops its lot, as happens in a ledger that's sorted newest first. The alternative is to check stock only at the day's close.
 - **Which sacks does a producer sell after buying some back?** The ones bought back, so their buyer gets no grace period, even if the producer has enough unsold sacks. The alternative is to sell the unsold ones first.
 - **What are the real rates?** The brief gives none. The rates, the 7 free days and the 14 days of grace in legacy/godown.py are invented.
@@ -21,6 +20,7 @@ SPEC.md is a short brief, so these were decided here. Each changes who pays what
 5. Selling, dividing and collecting never make or lose a sack.
 6. A collection larger than the owner's remaining stock stops that lot from being billed, and no other lot. The others are billed as if it weren't in the ledger.
 7. Every difference is explained: my old bill plus the listed differences is my new bill, to the sack-day and to the cent.
+8. Nobody is billed for a day after the date given as `--through`, and no date in one received lot changes what's charged for another.
 
 ## Other rules
 - A day goes by how things stand at its close. The day of arrival is a day in storage, at age 0, and the day of collection isn't. The day of the auction is the first day of grace.
@@ -28,7 +28,8 @@ SPEC.md is a short brief, so these were decided here. Each changes who pays what
 - When an owner moves only some of their sacks in a lot, those that were auctioned first go first, and unsold ones last.
 - Selling or dividing off more than the owner holds stops a lot as a collection does. So does a row dated before the lot arrived or was divided off. Only a lot's first such row is reported.
 - A stopped lot is named on the statement of each of its owners, and is left out of both sides of the comparison.
-- If every lot is stopped, the default period goes by their rows, since nothing is charged.
+- If every lot is stopped, the default `--from` goes by their rows, since nothing is charged.
+- A period with no days is refused, as when `--through` is before the default `--from`.
 - The whole ledger is refused if it has no rows, or if a row can't be read, has an unknown grade, sells to the seller, creates a lot number a second time or names one that's never created.
 - Names and lot numbers that differ only in case or spacing are the same, and are printed as they were first spelled in the file. Spacing is any number of spaces, before, after or inside, no-break spaces and invisible characters included: `K 101` is `K101`. Punctuation and accents count, so `K-101` is another lot. A tab or a line break inside a name is refused.
 - A grade is matched to the rate card in the same way.

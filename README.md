@@ -10,8 +10,8 @@ Building needs Python 3.11 or later and a C compiler. Keep tmp/main.foreign besi
 
     stet build
     tmp/main rates
-    tmp/main statements examples/ledger.csv
-    tmp/main compare examples/ledger.csv
+    tmp/main statements examples/ledger.csv --through 2026-11-05
+    tmp/main compare examples/ledger.csv --through 2026-11-05
     tmp/main statements examples/ledger.csv --from 2026-10-01 --through 2026-10-31
 
 `statements` prints [a statement for each owner](examples/statements.txt). `compare` prints this summary, and then leads from each owner's old bill to their new one, with [the dates, sack-days and reason for every difference](examples/comparison.txt).
@@ -25,7 +25,9 @@ Building needs Python 3.11 or later and a C compiler. Keep tmp/main.foreign besi
       Pwani Exports        1,480  2,280.00        440    744.00     -1,040  -1,536.00
     Everyone               2,320  3,288.00      1,540  2,265.00       -780  -1,023.00
 
-The period includes both of its dates. By default it runs from the ledger's earliest date through its latest, leaving out the rows of any stopped lots.
+Both commands need `--through`, the last day to bill. The period includes both of its dates. Without `--from` it begins on the ledger's earliest date, leaving out the rows of any stopped lots. Rows after the period are still read, and can still stop their lot.
+
+A mistyped date that still adds up is believed for its own lot. If a collection is typed as 2062, those sacks go on being charged up to `--through`, with no warning. No other received lot's charges change.
 
 ## The ledger
 
@@ -59,8 +61,11 @@ Proved, about stock:
 - Each row is given to exactly one received lot, and each lot's rows are in date order.
 - Selling, dividing and collecting never make or lose a sack. Each takes exactly its sacks from the owner's stock, gives them to the buyer or the new lot if there is one, and changes nobody else's.
 - A lot is stopped if one of its rows is dated before it arrived, or takes more than the earlier rows left that owner. Every other lot is billed, once, whatever lots are beside it.
-- The default period runs from the first to the last row of the lots that are billed, if any are.
 - The sacks' histories have the ledger's dates: on every day since the tea arrived, they give each owner the stock that the rows up to that day add up to.
+
+Proved, about the period that's billed:
+- It ends on the date given as `--through`, whatever the ledger says.
+- It begins on the date given as `--from`. Without one, no billed lot arrived before it begins.
 
 Proved, about a lot's bill, after its lines are merged:
 - Each day of the period lists the sacks that have arrived less those that have been collected, each as free or charged to one party. No other day is listed.
@@ -79,8 +84,9 @@ Checked on every comparison: for each owner and lot, the old bill plus the liste
 Only tested:
 - The Python, and that each lot gets its grade's rates.
 - Reading the CSV, matching names, finding the received lot that a row belongs to, and the order of one day's rows.
-- Choosing which of an owner's sacks move, and applying `--from` and `--through`.
-- That each step is handed all that the one before it gave: the lots, the period, the bills, and an owner's lines to be totaled.
+- Choosing which of an owner's sacks move, and reading the command line.
+- That retyping a date in one received lot changes no line for another, in either report.
+- That each step is handed all that the one before it gave: the lots, the bills, and an owner's lines to be totaled.
 - That a good ledger isn't refused, and that totals are called too large only when they are.
 - The basis given for each line, and the dates, rates and reason given for each difference. That the differences always add up, so that the checks pass.
 - Who counts as a producer, which owners go in each row of the summary, the total of free days, the notices of stopped lots, and all printing.

@@ -198,15 +198,15 @@ spec fn Ledger.has_billed_row_on(self, day: Int) -> Bool {
   @lots.any(received => is_sound(received.receipt, received.movements) and received.has_row_on(day))
 }
 
-// Returns the days of the earliest and the latest rows, or none if there are no rows. A stopped
-// lot's dates may be what's wrong with it, so they count only if there's nothing to bill.
-pub fn Ledger.first_and_last_days(self) -> (Day, Day)? {
+// Returns the day of the earliest row, or none if there are no rows. A stopped lot's dates may be
+// what's wrong with it, so they count only if there's nothing to bill.
+pub fn Ledger.first_day(self) -> Day? {
   claim (result is none) == @lots.is_empty()
 
-  // These days take in every row of the lots that are billed, and no stopped lot stretches them.
+  // No row of a billed lot is earlier than this day, and no stopped lot makes it earlier.
   claim every day: Int {
-    if @has_billed_row_on(day) and result is some((first, last)) {
-      first <= day <= last and @has_billed_row_on(first) and @has_billed_row_on(last)
+    if @has_billed_row_on(day) and result is some(first) {
+      first <= day and @has_billed_row_on(first)
     }
   }
 
@@ -215,22 +215,20 @@ pub fn Ledger.first_and_last_days(self) -> (Day, Day)? {
     @has_billed_row_on(day) == billable.any(received => received.has_row_on(day))
   }
 
-  if billable.is_empty() { date_range(@lots) } else { date_range(billable) }
+  if billable.is_empty() { earliest_day(@lots) } else { earliest_day(billable) }
 }
 
-fn date_range(lots: [Lot]) -> (Day, Day)? {
+fn earliest_day(lots: [Lot]) -> Day? {
   claim (result is none) == lots.is_empty()
-  claim if result is some((first, last)) {
-    lots.any(received => received.has_row_on(first))
-      and lots.any(received => received.has_row_on(last))
-      and every received in lots, day: Int {
-        if received.has_row_on(day) { first <= day <= last }
-      }
+  claim if result is some(first) {
+    lots.any(received => received.has_row_on(first)) and every received in lots, day: Int {
+      if received.has_row_on(day) { first <= day }
+    }
   }
 
   dated = lots.flat_map(
     received => received.movements.map(movement => movement.day) + [received.receipt.day]
   )
 
-  (try dated.min(), try dated.max())
+  dated.min()
 }

@@ -10,7 +10,7 @@ import ./days { Span }
 import ./differences
 import ./ledger { Ledger }
 import ./legacy
-import ./lot { is_sound }
+import ./lot { Lot, is_sound }
 import ./rate_card
 import ./statements
 import ./tally
@@ -22,8 +22,8 @@ type Command =
   | compare(ledger: cli.File, Period)     // explain how that differs from the old billing
 
 data Period {
-  from: time.Date?,     // the first day to bill, by default the billed lots' first
-  through: time.Date?,  // the last day to bill, by default the billed lots' last
+  from: time.Date?,    // the first day to bill, by default the billed lots' first
+  through: time.Date,  // the last day to bill
 }
 
 Command is cli.Cli
@@ -47,11 +47,25 @@ fn print(report: Str) {
 
 fn invalid_input(message: Str) -> Failure { Failure { exit: :invalid_input, message } }
 
+// No row has a say in where a bill ends, and no lot's dates cut the first days off another's bill.
+spec fn Period.is_met_by(self, span: Span, lots: [Lot]) -> Bool {
+  span.end == @through.day_number() + 1
+    and if @from is some(from) {
+      span.start == from.day_number()
+    } else {
+      every received in lots {
+        if is_sound(received.receipt, received.movements) { span.start <= received.receipt.day }
+      }
+    }
+}
+
 fn Period.span(self, entries: Ledger) -> Span {
-  (earliest, latest) =
-    entries.first_and_last_days() else fail invalid_input("the ledger has no rows")
+  claim if succeeds { @is_met_by(result, entries.lots) }
+
+  earliest = entries.first_day() else fail invalid_input("the ledger has no rows")
+  prove every received in entries.lots { received.has_row_on(received.receipt.day) }
   first = @from?.day_number() else earliest
-  last = @through?.day_number() else latest
+  last = @through.day_number()
   if first > last {
     dates = "from {days.date(first)} through {days.date(last)}"
     fail invalid_input("there are no days {dates}, so check --from and --through")
@@ -62,21 +76,7 @@ fn Period.span(self, entries: Ledger) -> Span {
 
 // Bills the ledger in a file, and prints a report of the result.
 fn print_billing<E>(file: cli.File, period: Period, report: fn(Billing) -> Text fails E) -> Exit {
-  // No row has a say in where a bill ends.
-  claim before billing.bill_lots(_, span) {
-    period.through is some(through) and span.end == through.day_number() + 1
-  }
-
-  // Nor can one lot's dates cut the first days off another's bill.
-  claim before billing.bill_lots(lots, span) {
-    if period.from is some(from) {
-      span.start == from.day_number()
-    } else {
-      every received in lots {
-        if is_sound(received.receipt, received.movements) { span.start <= received.receipt.day }
-      }
-    }
-  }
+  claim before billing.bill_lots(lots, span) { period.is_met_by(span, lots) }
 
   text = io.read_text(file.path()) catch e { fail invalid_input("{e}") }
   tariffs = legacy.tariffs()

@@ -41,7 +41,7 @@ test "the rates come from the old module" with scenarios {
 
 test "the example's statements" with scenarios {
   with_ledger("", () => {
-    expect run_command("statements ledger.csv")
+    expect run_command("statements ledger.csv --through 2026-11-05")
       == CommandResult { stdout: example_statements.utf8_lossy() }
   })
 }
@@ -73,7 +73,7 @@ const overdrawn_explanation = "Lot N7 isn't billed: on line 11, "
 test "a stopped lot is on its owners' statements, with nothing charged" with scenarios {
   notice = "Lot N7, with any lots divided from it, isn't billed: its stock doesn't add up.\n"
   with_ledger(overdrawn_lot, () => {
-    expect run_command("statements ledger.csv") == CommandResult {
+    expect run_command("statements ledger.csv --through 2026-11-05") == CommandResult {
       exit_code: 1,
       stdout: "{example_statements.utf8_lossy()}{notice}\nStatement for Tinderet Estate\n{notice}",
       stderr: "tea-rent: {overdrawn_explanation}",
@@ -83,23 +83,25 @@ test "a stopped lot is on its owners' statements, with nothing charged" with sce
 
 test "input that can't be billed prints no statements" with scenarios {
   with_ledger("2026-09-02,receive,N7,{Int.max_value()},Tinderet Estate,,PD", () => {
-    expect run_command("statements ledger.csv") == refused("the totals are too large to count")
-    expect run_command("statements absent") == refused("\"absent\": no such file or folder")
-    expect run_command("statements ledger.csv --from 2026-11-06") == refused(
+    expect run_command("statements ledger.csv --through 2026-11-05")
+      == refused("the totals are too large to count")
+    expect run_command("statements absent --through 2026-11-05")
+      == refused("\"absent\": no such file or folder")
+    expect run_command("statements ledger.csv --from 2026-11-06 --through 2026-11-05") == refused(
       "there are no days from 2026-11-06 through 2026-11-05, so check --from and --through"
     )
 
     write_file("empty", "date,event,lot,sacks,owner,to,grade\n")
-    expect run_command("statements empty") == refused("the ledger has no rows")
+    expect run_command("statements empty --through 2026-11-05") == refused("the ledger has no rows")
     write_file("typo", concat([example_ledger, "2026-10-01,collect,K110,1,Pwani Exports,,"]))
-    expect run_command("statements typo")
+    expect run_command("statements typo --through 2026-11-05")
       == refused("typo: line 9: lot K110 was never received or divided off")
   })
 }
 
 test "the example's comparison" with scenarios {
   with_ledger("", () => {
-    expect run_command("compare ledger.csv")
+    expect run_command("compare ledger.csv --through 2026-11-05")
       == CommandResult { stdout: example_comparison.utf8_lossy() }
   })
 }
@@ -107,7 +109,7 @@ test "the example's comparison" with scenarios {
 test "a stopped lot is left out of both sides of the comparison" with scenarios {
   notice = "Lot N7 is left out of both: its stock doesn't add up.\n"
   with_ledger(overdrawn_lot, () => {
-    expect run_command("compare ledger.csv") == CommandResult {
+    expect run_command("compare ledger.csv --through 2026-11-05") == CommandResult {
       exit_code: 1,
       stdout: example_comparison.utf8_lossy().replace("KES\n", "KES\n{notice}"),
       stderr: "tea-rent: {overdrawn_explanation}",
@@ -121,7 +123,7 @@ test "an owner's lots are added up, apart for each role" with scenarios {
     2026-10-28,receive,P2,1,Pwani Exports,,BMF
     """
   with_ledger(rows, () => {
-    printed = run_command("compare ledger.csv").stdout
+    printed = run_command("compare ledger.csv --through 2026-11-05").stdout
     expect printed.lines()[4..10].map(line => line.words().list().join(" ")) == [
       "Producers 852 1,019.60 852 1,019.60 0 0.00",
       "Kericho Hills 840 1,008.00 840 1,008.00 0 0.00",
@@ -136,7 +138,7 @@ test "an owner's lots are added up, apart for each role" with scenarios {
 test "a comparison that doesn't add up isn't printed" with scenarios {
   Legacy.bill.answer_next([])
   with_ledger("", () => {
-    expect run_command("compare ledger.csv") == CommandResult {
+    expect run_command("compare ledger.csv --through 2026-11-05") == CommandResult {
       exit_code: 3,
       stderr: "tea-rent: can't explain the old module's bill to Kericho Hills for lot K101\n",
     }
@@ -146,7 +148,7 @@ test "a comparison that doesn't add up isn't printed" with scenarios {
 test "a rate card that makes no sense is reported" with scenarios {
   Legacy.tariffs.answer_next(:malformed)
   with_ledger("", () => {
-    outcome = run_command("statements ledger.csv")
+    outcome = run_command("statements ledger.csv --through 2026-11-05")
     expect outcome.exit_code == 3 and outcome.stdout == ""
     expect outcome.stderr.starts_with("tea-rent: the old module failed: each grade needs rates")
   })
@@ -158,9 +160,8 @@ test "a generated ledger has the model's period, exit code and faulty rows" (dra
   season = draw.season()
   expected = Model(season)
   billed = bill_as_in(expected)
-  var options = ""
+  var options = " --through {model.date(expected.last_day)}"
   if season.from is some(day) { options.add(" --from {model.date(day)}") }
-  if season.through is some(day) { options.add(" --through {model.date(day)}") }
 
   with_only(expected.csv, () => {
     outcome = run_command("statements ledger.csv{options}")
@@ -189,7 +190,7 @@ test "a generated ledger has the model's period, exit code and faulty rows" (dra
 test "someone who collects from a lot that was never theirs is told that it's stopped"
     with scenarios {
   with_ledger("2026-10-01,collect,K101,1,Zanzibar Teas,,", () => {
-    outcome = run_command("statements ledger.csv")
+    outcome = run_command("statements ledger.csv --through 2026-11-05")
     expect outcome.exit_code == 1
     expect outcome.stdout.contains("Statement for Zanzibar Teas\nLot K101, with any lots divided")
   })
@@ -221,7 +222,7 @@ test "differences are listed even if they cancel out" with scenarios {
 test "a very large lot is followed to the sack" with scenarios {
   rows = "2026-11-05,receive,V1,5000000001,Vast,,PD\n2026-11-13,collect,V1,4999999999,Vast,,"
   with_ledger(rows, () => {
-    lines = run_command("statements ledger.csv").stdout.lines()
+    lines = run_command("statements ledger.csv --through 2026-11-13").stdout.lines()
     expect printed_cells(lines[lines.size - 1]) == ["Due", "5,000,000,003", "5,000,000,003.00"]
   })
 }
@@ -230,10 +231,10 @@ test "a mistyped year in a stopped lot doesn't lengthen anyone else's bill" with
   rows = """
     2026-10-29,receive,P1,10,Zanzibar Teas,,PD
     2062-09-02,receive,N7,20,Tinderet Estate,,PD
-    2026-10-01,collect,N7,20,Tinderet Estate,,
+    {each(2026, 2006)}-10-01,collect,N7,20,Tinderet Estate,,
     """
   with_ledger(rows, () => {
-    outcome = run_command("statements ledger.csv")
+    outcome = run_command("statements ledger.csv --through 2026-11-05")
     lines = outcome.stdout.lines()
     expect printed_cells(lines[lines.size - 1]) == ["Due", "10", "10.00"]
     expect lines[0] == "Rent from 2026-09-01 through 2026-11-05, in KES"
@@ -303,9 +304,8 @@ test "no date in one lot changes what's charged for another" (
   row = expected.lots[0].rows[position % expected.lots[0].rows.size]
   day = if is_decades_out { mistyped * 365 } else { mistyped }
   retyped = row.text.replace(model.date(row.day), model.date(day))
-  var options = ""
+  var options = " --through {model.date(expected.last_day)}"
   if season.from is some(from) { options.add(" --from {model.date(from)}") }
-  if season.through is some(through) { options.add(" --through {model.date(through)}") }
 
   with_only(expected.csv, () => {
     write_file("retyped.csv", expected.csv.replace(row.text, retyped))

@@ -35,7 +35,8 @@ pub data Delivery {
 
 pub type Deliveries = List<Delivery> where 1 <= it.size <= 4
 
-// `shuffle` orders the ledger's rows. Without a date, the period goes by the billed lots' rows.
+// `shuffle` orders the ledger's rows. Without `from`, the period begins with the billed lots' rows.
+// Without `through`, the clerk asks for a bill through the last row, however long the season is.
 pub data Season { deliveries: Deliveries, shuffle: Int, from: Date?, through: Date? }
 
 // Generated seasons shrink well, but most are small and quiet, so half are drawn evenly from a
@@ -301,7 +302,7 @@ pub fn Model.new(season: Season) -> Model {
   billed_rows = lots.filter(lot => lot.fault is none).flat_map(lot => lot.rows)
   dated = (if billed_rows.is_empty() { rows } else { billed_rows }).map(row => row.day).sorted()
   first_day: Int = season.from else dated[0]
-  last_day: Int = season.through else dated[dated.size - 1]
+  last_day: Int = season.through else rows.map(row => row.day).sorted()[rows.size - 1]
   for edit lot in lots {
     lot.wait_until(last_day + 1)
     lot.stored.retain(entry => first_day <= entry.day <= last_day)

@@ -53,8 +53,8 @@ def check(rows, expected_sack_days, *options):
     assert [sum(column) for column in zip(*due)] == [sack_days, rent]
 
 
-check(busy_year(50_000), 50_000 * 1540)
-check(sack_by_sack(5_000), sum(100 + n % 50 for n in range(5_000)))
+check(busy_year(50_000), 50_000 * 1540, "--through", "2026-12-31")
+check(sack_by_sack(5_000), sum(100 + n % 50 for n in range(5_000)), "--through", "2026-12-31")
 
 # A lot that's never collected, billed over the whole calendar.
 charged_days = (date.max - START).days + 1 - 7

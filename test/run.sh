@@ -24,15 +24,18 @@ expect_text out '1.80 from age 30'
 expect_exit 0 "$PROGRAM" --help
 expect_text out usage
 
+expect_exit 0 "$PROGRAM" statements --help
+expect_text out '--through DATE  the last day to bill (required)'
+
 cat > ledger.csv <<'ROWS'
 date,event,lot,sacks,owner,to,grade
 2026-09-01,receive,K1,40,Farm,,BP1
 2026-09-09,collect,K1,40,Farm,,
 ROWS
-expect_exit 0 "$PROGRAM" compare ledger.csv
+expect_exit 0 "$PROGRAM" compare ledger.csv --through 2026-09-30
 expect_text out '48.00'
-expect_exit 4 sh -c '"$PROGRAM" statements ledger.csv > /dev/full'
+expect_exit 4 sh -c '"$PROGRAM" statements ledger.csv --through 2026-09-30 > /dev/full'
 
 echo '2026-09-10,collect,K1,1,Farm,,' >> ledger.csv
-expect_exit 1 "$PROGRAM" statements ledger.csv
+expect_exit 1 "$PROGRAM" statements ledger.csv --through 2026-09-30
 expect_text err 'Farm collects 1 sack of K1, but holds 0'

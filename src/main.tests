@@ -315,3 +315,51 @@ test "no date in one lot changes what's charged for another" (
     }
   })
 }
+
+test "five apostrophes make one owner, and none makes another" with scenarios {
+  text = """
+    date,event,lot,sacks,owner,to,grade
+    2026-09-01,receive,M1,3,Muranga Tea,,BMF
+    2026-09-01,receive,K1,10,Murang’a Tea,,BP1
+    2026-09-01,receive,K2,20,Murang'a Tea,,PD
+    2026-09-09,collect,K1,4,Murang`a Tea,,
+    2026-09-10,collect,K1,6,MURANGʼA TEA,,
+    2026-09-10,collect,K2,5,Murang‘a Tea,,
+    """
+  with_only(text, () => {
+    outcome = run_command("statements ledger.csv --from 2026-09-08 --through 2026-09-10")
+    expect outcome == CommandResult {
+      stdout: """
+        Rent from 2026-09-08 through 2026-09-10, in KES
+
+        Statement for Murang’a Tea
+        Lot   From        Through     Sacks  Sack-days  Rate  Amount  Basis
+        K1    2026-09-08  2026-09-08     10         10  1.20   12.00  before auction
+        K1    2026-09-09  2026-09-09      6          6  1.20    7.20  before auction
+        K2    2026-09-08  2026-09-09     20         40  1.00   40.00  before auction
+        K2    2026-09-10  2026-09-10     15         15  1.00   15.00  before auction
+        Free                                         0          0.00
+        Due                                         71         74.20
+
+        Statement for Muranga Tea
+        Lot   From        Through     Sacks  Sack-days  Rate  Amount  Basis
+        M1    2026-09-08  2026-09-10      3          9  0.80    7.20  before auction
+        Free                                         0          0.00
+        Due                                          9          7.20
+
+        """,
+    }
+  })
+}
+
+test "another apostrophe doesn't let an owner sell to themselves" with scenarios {
+  text = """
+    date,event,lot,sacks,owner,to,grade
+    2026-09-01,receive,K1,10,Murang'a Tea,,BP1
+    2026-09-02,sell,K1,10,Murang'a Tea,Murang’a Tea,
+    """
+  with_only(text, () => {
+    expect run_command("statements ledger.csv --through 2026-09-30")
+      == refused("ledger.csv: line 3: Murang'a Tea is both the seller and the buyer")
+  })
+}

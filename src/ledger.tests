@@ -144,3 +144,18 @@ test "each grade on a rate card can be received, and gets its own rates" (
     expect received.grade == grade and received.tariff == tariff
   }
 }
+
+test "any apostrophe matches any other in lot numbers, owners and grades" {
+  first = each("'", "’", "‘", "ʼ", "`")
+  second = each("'", "’", "‘", "ʼ", "`")
+  text = """
+    date,event,lot,sacks,owner,to,grade
+    1970-01-01,receive,K{first}1,40,O{first}Neil,,B{second}P
+    1970-01-02,divide,K{second}1,4,O{second}Neil,K{first}2,
+    1970-01-03,collect,K{second}2,4,O{second}Neil,,
+    """
+  received = read(text, Map.of_pairs([("B{first}P", leaf_tariff)])).lots[0]
+  expect received.grade == "B{first}P"
+  expect received.movements.map(movement => "{movement.lot} {movement.owner}")
+    == ["K{first}1 O{first}Neil", "K{first}2 O{first}Neil"]
+}

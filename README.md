@@ -40,6 +40,8 @@ It's a CSV file with the columns `date,event,lot,sacks,owner,to,grade`, like [th
 | `divide` | whose sacks they are | the new lot's number | |
 | `collect` | whose sacks they are | | |
 
+In names, lot numbers and grades, the marks `'`, `’`, `‘`, `ʼ` and `` ` `` are all matched and sorted as `'`. So `Murang'a Tea` and `Murang’a Tea` are one owner, printed as first spelled, but `Muranga Tea` is someone else.
+
 A lot's first 7 days are free. A sack's first sale is its auction, and its producer goes on paying for 14 days of grace. After that, each day falls to whoever owns the sack.
 
 A collection larger than the owner's remaining stock stops that lot from being billed, together with all that came from the same receipt. The other lots are still billed, and standard error names the row.
@@ -83,7 +85,7 @@ Checked on every comparison: for each owner and lot, the old bill plus the liste
 
 Only tested:
 - The Python, and that each lot gets its grade's rates.
-- Reading the CSV, matching names, finding the received lot that a row belongs to, and the order of one day's rows.
+- Reading the CSV, matching and sorting names, finding the received lot that a row belongs to, and the order of one day's rows.
 - Choosing which of an owner's sacks move, and reading the command line.
 - That retyping a date in one received lot changes no line for another, in either report.
 - That each step is handed all that the one before it gave: the lots, the bills, and an owner's lines to be totaled.

@@ -10,21 +10,32 @@ fn visible(name: Str) -> Text {
   unicode.split_where(name, char => unicode.is_default_ignorable(char)).join("")
 }
 
+// Pasted text also curls its apostrophes, and a clerk may type a backtick for one.
+fn straightened(name: Str) -> Text {
+  unicode.split_where(name, char => char is '\u{2019}' | '\u{2018}' | '\u{2bc}' | '`').join("'")
+}
+
+// What's compared of a name, with `gap` between its words.
+fn folded(name: Str, gap: Str) -> Text {
+  unicode.name_key(unicode.words(straightened(visible(name))).join(gap))
+}
+
 // Every space is ignored, wherever it is, so "K 101" is "K101".
-fn key(name: Str) -> Text { unicode.name_key(unicode.words(visible(name)).join("")) }
+fn key(name: Str) -> Text { folded(name, "") }
 
 pub fn is_blank(name: Str) -> Bool { visible(name).is_blank() }
 
 // Returns the name as it was first spelled.
 pub fn Names.add(edit self, name: Str) -> Text { @spellings.get_or_insert(key(name), name) }
 
-// Returns the choice that was meant. An exact spelling wins over one that only looks the same.
+// Returns the choice that was meant. An exact spelling wins over one that only looks the same, but
+// which apostrophe was typed never decides.
 pub fn choose(choices: [Text], name: Str) -> Text? {
-  if choices.has(name) { return name }
-  choices.first_where(choice => key(choice) == key(name))
+  spelling = straightened(name)
+  if choices.has(spelling) { return spelling }
+  choices.first_where(choice => straightened(choice) == spelling)
+    else choices.first_where(choice => key(choice) == key(name))
 }
 
 // Sorts word by word, so "Tea Traders" comes before "Teapot".
-pub fn in_order(names: [Text]) -> List<Text> {
-  names.sorted_by(name => unicode.name_key(unicode.words(visible(name)).join(" ")))
-}
+pub fn in_order(names: [Text]) -> List<Text> { names.sorted_by(name => folded(name, " ")) }

@@ -159,3 +159,9 @@ test "any apostrophe matches any other in lot numbers, owners and grades" {
   expect received.movements.map(movement => "{movement.lot} {movement.owner}")
     == ["K{first}1 O{first}Neil", "K{first}2 O{first}Neil"]
 }
+
+test "an event may have capitals" {
+  rows = "1970-01-02,RECEIVE,K2,5,Farm,,BP1\n1970-01-03,Collect,K2,5,Farm,,"
+  expect read_leaf(opening + rows).lots[1].movements
+    == [Movement { line: 4, day: 2, lot: "K2", owner: "Farm", sacks: 5, action: :collect }]
+}

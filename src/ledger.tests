@@ -1,4 +1,6 @@
+import random
 import ./fixtures { leaf_tariff }
+import ./model { Draw, Grade, Model }
 
 const opening = "date,event,lot,sacks,owner,to,grade\n1970-01-01,receive,K1,40,Farm,,BP1\n"
 
@@ -164,4 +166,34 @@ test "an event may have capitals" {
   rows = "1970-01-02,RECEIVE,K2,5,Farm,,BP1\n1970-01-03,Collect,K2,5,Farm,,"
   expect read_leaf(opening + rows).lots[1].movements
     == [Movement { line: 4, day: 2, lot: "K2", owner: "Farm", sacks: 5, action: :collect }]
+}
+
+fn read_model(text: Str) -> List<Lot> {
+  read(text, Map.of(Grade.all, grade => ("{grade.code}", leaf_tariff))).lots
+}
+
+fn in_any_case(word: Str, edit rng: random.Rng) -> Text {
+  var typed = ""
+  for letter in word.chars {
+    typed.add(if rng.below(2) == 0 { "{letter}" } else { "{letter}".upper_ascii() })
+  }
+
+  typed
+}
+
+test "the case of its events never changes how a ledger is read" (draw: Draw, seed: u32) {
+  plain = Model(draw.season()).csv
+  var rng = random.new(seed), retyped = ""
+  for line in plain.lines() {
+    event = line.split(',').list()[1]
+    retyped.add("{line.replace(event, in_any_case(event, edit rng))}\n")
+  }
+
+  expect read_model(retyped) == read_model(plain)
+}
+
+test "a word that's only like an event is refused" {
+  word = each("Collected", "COLLEC", "col lect", "Sold", "ſell", "RECEİVE")
+  expect refusal("1970-01-02,{word},K1,1,Farm,,")
+    == "event: must be one of the allowed values (receive, sell, divide, collect), on line 3"
 }

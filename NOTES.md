@@ -21,7 +21,7 @@ SPEC.md is a short brief, so these were decided here. Each changes who pays what
 6. A collection larger than the owner's remaining stock stops that lot from being billed, and no other lot. The others are billed as if it weren't in the ledger.
 7. Every difference is explained: my old bill plus the listed differences is my new bill, to the sack-day and to the cent.
 8. Nobody is billed for a day after the date given as `--through`, and no date in one received lot changes what's charged for another.
-9. Which apostrophe is typed never changes what anyone owes.
+9. Which apostrophe is typed and the case of an event never change what anyone owes.
 
 ## Other rules
 - A day goes by how things stand at its close. The day of arrival is a day in storage, at age 0, and the day of collection isn't. The day of the auction is the first day of grace.

@@ -15,6 +15,16 @@ pub data InvalidLedger { message: Text }
 
 type Event = receive | sell | divide | collect
 
+Event is Shown {
+  fn text(self) -> Text { "{@name}" }
+}
+
+// An event may be typed in any case.
+Event is FromText {
+  misfit = "must be one of the allowed values (receive, sell, divide, collect)"
+  fn read(text: Str) -> Event? { Event.from_name(text.lower_ascii()) }
+}
+
 data Row {
   date: time.Date,
   event: Event,

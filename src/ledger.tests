@@ -197,3 +197,12 @@ test "a word that's only like an event is refused" {
   expect refusal("1970-01-02,{word},K1,1,Farm,,")
     == "event: must be one of the allowed values (receive, sell, divide, collect), on line 3"
 }
+
+test "a line of spaces or tabs is skipped, and still counts as a line" {
+  text = "  \n{opening}\t\n1970-01-02,collect,K1,5,Farm,,\n \t "
+  expect read_leaf(text).lots[0].movements.map(movement => movement.line) == [5]
+  expect refusal(" \n1970-01-02,collect,K1,0,Farm,,") == "sacks: must be at least 1, on line 4"
+  expect read_leaf(" \nx") fails InvalidLedger {
+    message: "line 2: the header has no `date` column",
+  }
+}

@@ -363,3 +363,18 @@ test "another apostrophe doesn't let an owner sell to themselves" with scenarios
       == refused("ledger.csv: line 3: Murang'a Tea is both the seller and the buyer")
   })
 }
+
+test "a row after the period stops its lot, and is named by the file's own line" with scenarios {
+  text = "date,event,lot,sacks,owner,to,grade\n2026-09-01,receive,K1,10,Nandi,,PD\n  \n"
+    + "2026-10-15,collect,K1,10,Pwani Exports,,\n2026-10-15,sell,K1,10,Nandi,Pwani Exports,\n"
+  notice = "Lot K1, with any lots divided from it, isn't billed: its stock doesn't add up.\n"
+  with_only(text, () => {
+    expect run_command("statements ledger.csv --through 2026-09-30") == CommandResult {
+      exit_code: 1,
+      stdout: "Rent from 2026-09-01 through 2026-09-30, in KES\n\n"
+        + "Statement for Nandi\n{notice}\nStatement for Pwani Exports\n{notice}",
+      stderr: "tea-rent: Lot K1 isn't billed: on line 4, "
+        + "Pwani Exports collects 10 sacks of K1, but holds 0 on 2026-10-15.\n",
+    }
+  })
+}

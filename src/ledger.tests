@@ -206,3 +206,42 @@ test "a line of spaces or tabs is skipped, and still counts as a line" {
     message: "line 2: the header has no `date` column",
   }
 }
+
+fn blank_line(edit rng: random.Rng) -> Text {
+  List.filled_by(rng.below(4), _ => if rng.below(2) == 0 { " " } else { "\t" }).join("")
+}
+
+test "a blank line anywhere is read as an empty one" (
+  draw: Draw,
+  seed: u32,
+  has_byte_order_mark: Bool,
+  ends_in_cr_lf: Bool,
+) {
+  var rng = random.new(seed), blank = List<Text>(), empty = List<Text>()
+  for line in Model(draw.season()).csv.lines() {
+    blank.push(line)
+    empty.push(line)
+  }
+
+  for _ in 0..=rng.below(8) {
+    at = rng.below(blank.size + 1)
+    blank.insert(at, blank_line(edit rng))
+    empty.insert(at, "")
+  }
+
+  start: Str = if has_byte_order_mark { "\u{feff}" } else { "" }
+  ending: Str = if ends_in_cr_lf { "\r\n" } else { "\n" }
+  expect read_model("{start}{blank.join(ending)}") == read_model(empty.join("\n"))
+}
+
+test "a line with anything else on it isn't skipped" {
+  line = each(" x", ",", " , ", "\" \"", "\"\"")
+  expect refusal(line) == "a row has a different number of cells than the header, on line 3"
+}
+
+test "a blank line inside a note is no row, and doesn't hide a ditto mark" {
+  rows = "1970-01-02,collect,K1,1,Farm,,\"wet\n \t\ntorn\"\n1970-01-03,collect,K1,1,Farm,,"
+  expect read_leaf(opening + rows).lots[0].movements.map(movement => movement.line) == [3, 6]
+  expect refusal("1970-01-02,collect,K1,1,Farm,,\"\n \n1970-01-03,collect,K1,1,Farm,,\"")
+    == "line 3: a quote runs on into the next row, as a ditto mark does"
+}

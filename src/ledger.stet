@@ -132,8 +132,20 @@ fn check_quotes(cells: [Text], line: Int) {
   }
 }
 
+const blanks = ascii_set(" \t")
+
+// The CSV reader skips only lines that are quite empty. Blank ones are emptied and not removed, so
+// that the others keep their numbers.
+fn with_blank_lines_emptied(text: Str) -> Text {
+  text.trim_prefix("\u{feff}")
+    .split('\n')
+    .map(line => if line.trim_suffix("\r").trim_chars(blanks).is_empty() { "" } else { line })
+    .join("\n")
+}
+
 fn read_entries(text: Str, tariffs: Map<Text, Tariff>) -> Entries {
-  var reader = csv.named_reader(text, ','), entries = Entries {}
+  tidied = with_blank_lines_emptied(text)
+  var reader = csv.named_reader(tidied, ','), entries = Entries {}
   check_quotes(reader.names, reader.line)
   reader.rename_columns(name => name.trim().lower_ascii())
   for column in csv.column_names<Row>() {

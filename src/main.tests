@@ -378,3 +378,42 @@ test "a row after the period stops its lot, and is named by the file's own line"
     }
   })
 }
+
+test "a ledger with capitals, blank lines and two note columns is billed" with scenarios {
+  text = "  \ndate,event,lot,sacks,owner,to,grade,note,note\n"
+    + "2026-09-01,RECEIVE,K1,10,Nandi,,PD,dry,bay 4\n   \n"
+    + "2026-09-08,Sell,K1,10,Nandi,Pwani Exports,,,\n"
+    + "2026-09-24,Divide,K1,4,Pwani Exports,K1-A,,,bay 2\n\t\n"
+    + "2026-09-26,Collect,K1,6,Pwani Exports,,,,\n"
+  with_only(text, () => {
+    outcome = run_command("statements ledger.csv --from 2026-09-20 --through 2026-09-30")
+    expect outcome == CommandResult {
+      stdout: """
+        Rent from 2026-09-20 through 2026-09-30, in KES
+
+        Statement for Nandi
+        Lot   From        Through     Sacks  Sack-days  Rate  Amount  Basis
+        K1    2026-09-20  2026-09-21     10         20  1.00   20.00  grace period
+        Free                                         0          0.00
+        Due                                         20         20.00
+
+        Statement for Pwani Exports
+        Lot   From        Through     Sacks  Sack-days  Rate  Amount  Basis
+        K1    2026-09-22  2026-09-23     10         20  1.00   20.00  bought at auction
+        K1    2026-09-24  2026-09-25      6         12  1.00   12.00  bought at auction
+        K1-A  2026-09-24  2026-09-30      4         28  1.00   28.00  bought at auction
+        Free                                         0          0.00
+        Due                                         60         60.00
+
+        """,
+    }
+  })
+}
+
+test "a second column of sacks is refused" with scenarios {
+  text = "date,event,lot,sacks,owner,to,grade,Sacks\n2026-09-01,receive,K1,10,Nandi,,PD,12\n"
+  with_only(text, () => {
+    expect run_command("statements ledger.csv --through 2026-09-30")
+      == refused("ledger.csv: two columns have the same name, on line 1")
+  })
+}

@@ -245,3 +245,51 @@ test "a blank line inside a note is no row, and doesn't hide a ditto mark" {
   expect refusal("1970-01-02,collect,K1,1,Farm,,\"\n \n1970-01-03,collect,K1,1,Farm,,\"")
     == "line 3: a quote runs on into the next row, as a ditto mark does"
 }
+
+table Heading | text: Str {
+  note        | "note"
+  capital     | " Note"
+  empty       | ""
+  number      | "1"
+  plural      | "dates"
+  with_comma  | "\"note,date\""
+  two_lines   | "\"bay\n \nnumber\""
+}
+
+data ExtraColumn { heading: Heading, position: Size }
+
+test "ignored columns never change how a ledger is read, whatever their headings" (
+  draw: Draw,
+  extras: List<ExtraColumn>,
+) {
+  lines = Model(draw.season()).csv.lines()
+  var wide = " \n"
+  for number, line in lines {
+    var cells = line.split(',').list()
+    for extra in extras {
+      cell: Str = if number == 0 { extra.heading.text } else { "7" }
+      cells.insert(extra.position % (cells.size + 1), cell)
+    }
+
+    wide.add("{cells.join(",")}\n")
+  }
+
+  line_breaks = extras.sum(extra => extra.heading.text.count("\n"))
+  expect read_model(wide) == read_model("\n".repeat(line_breaks + 1) + lines.join("\n"))
+}
+
+test "a real heading can't be repeated, in any case or place" (column: Column, seed: u32) {
+  var rng = random.new(seed)
+  for heading in opening.lines()[0].split(',') {
+    header =
+      with_cell("{opening.lines()[0]},note,note", column, " {in_any_case(heading, edit rng)}")
+    expect read_leaf(" \n{header}") fails InvalidLedger {
+      message: "two columns have the same name, on line 2",
+    }
+  }
+}
+
+// Only the first line that isn't blank can be the header.
+expect read_leaf("Ledger\n{opening}") fails InvalidLedger {
+  message: "line 1: the header has no `date` column",
+}

@@ -21,7 +21,7 @@ SPEC.md is a short brief, so these were decided here. Each changes who pays what
 6. A collection larger than the owner's remaining stock stops that lot from being billed, and no other lot. The others are billed as if it weren't in the ledger.
 7. Every difference is explained: my old bill plus the listed differences is my new bill, to the sack-day and to the cent.
 8. Nobody is billed for a day after the date given as `--through`, and no date in one received lot changes what's charged for another.
-9. Which apostrophe is typed, the case of an event and blank lines never change what anyone owes.
+9. Which apostrophe is typed, the case of an event, blank lines and repeated ignored headings never change what anyone owes.
 
 ## Other rules
 - A day goes by how things stand at its close. The day of arrival is a day in storage, at age 0, and the day of collection isn't. The day of the auction is the first day of grace.
@@ -35,7 +35,7 @@ SPEC.md is a short brief, so these were decided here. Each changes who pays what
 - Names and lot numbers that differ only in case, spacing or the kind of apostrophe are the same, and are printed as they were first spelled in the file. Spacing is any number of spaces, before, after or inside, no-break spaces and invisible characters included: `K 101` is `K101`. Other punctuation and accents count, so `K-101` is another lot. A tab or a line break inside a name is refused.
 - A grade is matched to the rate card in the same way. If several of the card's grades match, the one that's spelled as typed, with straight apostrophes, is used. Failing that it's the first with the same case and spacing, or else the first.
 - A blank line has only ordinary spaces and tabs. A row of blank cells is skipped too, if it has as many as the header.
-- Other columns are ignored, and so is `grade` on any row but a receipt. But no two columns may have the same heading.
+- `grade` is ignored on any row but a receipt.
 - A quoted note may have several lines. But if it also has as many commas as a whole row, the ledger is refused, since that's how a row looks between two ditto marks.
 - In the comparison, an owner is a producer for the lots that they delivered, even if they buy some back, and a buyer for the rest.
 - The comparison counts only charged sack-days. Where just the rate differs, the change in sack-days is 0, and the reason says how many were repriced.

@@ -31,7 +31,7 @@ A mistyped date that still adds up is believed for its own lot. If a collection 
 
 ## The ledger
 
-It's a CSV file with the columns `date,event,lot,sacks,owner,to,grade`, like [this example](examples/ledger.csv). Dates are written as 2026-09-01, and events in any case. Blank lines are skipped, and messages give the file's own line numbers.
+It's a CSV file with the columns `date,event,lot,sacks,owner,to,grade`, like [this example](examples/ledger.csv). Dates are written as 2026-09-01, and events in any case. Blank lines are skipped, and messages give the file's own line numbers. Other columns are ignored, even if they share a heading, but none of these seven headings may be repeated, in any case.
 
 | `event` | `owner` | `to` | `grade` |
 |-|-|-|-|

@@ -143,11 +143,29 @@ fn with_blank_lines_emptied(text: Str) -> Text {
     .join("\n")
 }
 
+// The CSV reader refuses any repeated heading. So the header is written again, over the same lines,
+// with the real headings as Row spells them and each ignored one replaced by its position.
+fn with_plain_header(text: Str) -> Text {
+  var header = csv.reader(text, ','), headings = List<Text>()
+  if not header.next() { return text }
+  check_quotes(header.row, header.line)
+  columns = csv.column_names<Row>()
+  for position, cell in header.row {
+    heading = cell.trim().lower_ascii()
+    headings.push(if columns.has(heading) { heading } else { "{position}" })
+  }
+
+  line_breaks = header.row.sum(cell => cell.count("\n"))
+  plain = headings.join(",") + "\n".repeat(line_breaks)
+  var lines = text.split('\n').list()
+  lines.remove_range(header.line, header.line + line_breaks)
+  lines[header.line - 1] = plain
+  lines.join("\n")
+}
+
 fn read_entries(text: Str, tariffs: Map<Text, Tariff>) -> Entries {
-  tidied = with_blank_lines_emptied(text)
+  tidied = with_plain_header(with_blank_lines_emptied(text))
   var reader = csv.named_reader(tidied, ','), entries = Entries {}
-  check_quotes(reader.names, reader.line)
-  reader.rename_columns(name => name.trim().lower_ascii())
   for column in csv.column_names<Row>() {
     if not reader.names.has(column) {
       fail invalid(reader.line, "the header has no `{column}` column")

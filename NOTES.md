@@ -1,16 +1,7 @@
 # Notes
 
 ## Open questions
-SPEC.md is a short brief, so these were decided here. Each changes who pays what.
-
-- **Who pays during the grace period?** The producer, until the rent passes to the buyer. The free days are a separate allowance, counted from a lot's arrival.
-- **Does a resale have a grace period of its own?** No, or a chain of resales could put off a buyer's rent for ever. Rent passes on the day of the resale, or when the auction's grace period ends if that's later.
-- **How much does too large a collection stop?** The lot as it was received, with every lot divided from it, for every owner and every period, even one that ends before the collection. The row that's wrong or missing could be any earlier one.
-- **What does the old billing do, besides charging for a whole lot until its last sack leaves?** It passes the whole lot to the first buyer, ignores later sales, and counts that buyer's rates from the sale and not from the arrival.
-- **Can two owners' names differ only by a space?** No. `Tea Co` and `TeaCo` share one statement, and so would `Jo Ann` and `Joann`, who need telling apart in some other way.
-- **Does the order of one day's rows matter?** Yes. A collection that's written above the same day's purchase stops its lot, as happens in a ledger that's sorted newest first. The alternative is to check stock only at the day's close.
-- **Which sacks does a producer sell after buying some back?** The ones bought back, so their buyer gets no grace period, even if the producer has enough unsold sacks. The alternative is to sell the unsold ones first.
-- **What are the real rates?** The brief gives none. The rates, the 7 free days and the 14 days of grace in legacy/godown.py are invented.
+None.
 
 ## Rules that must always hold
 1. Each day that a sack spends in the warehouse is either free or charged to exactly one party.
@@ -24,15 +15,20 @@ SPEC.md is a short brief, so these were decided here. Each changes who pays what
 9. Which apostrophe is typed, the case of an event, blank lines and repeated ignored headings never change what anyone owes.
 
 ## Other rules
+- The producer pays during the grace period. The free days are a separate allowance, counted from a lot's arrival.
+- A resale has no grace period of its own. Rent passes on the day of the resale, or when the auction's grace period ends if that's later.
+- The old billing charges for a whole lot until its last sack leaves. It passes the whole lot to the first buyer, ignores later sales, and counts that buyer's rates from the sale and not from the arrival.
+- The rates, the 7 free days and the 14 days of grace in legacy/godown.py are placeholders.
 - A day goes by how things stand at its close. The day of arrival is a day in storage, at age 0, and the day of collection isn't. The day of the auction is the first day of grace.
-- Rows take effect in date order, and those of one day in the file's order, except that a lot's receipt always comes first.
-- When an owner moves only some of their sacks in a lot, those that were auctioned first go first, and unsold ones last.
+- Rows take effect in date order, and those of one day in the file's order, except that a lot's receipt always comes first. So a collection written above that day's purchase stops its lot.
+- When an owner moves only some of their sacks in a lot, those that were auctioned first go first, and unsold ones last. So a producer's bought-back sacks are sold before their unsold ones, with no new grace.
+- A stop covers the lot as it was received, with every lot divided from it, for every owner and every period, even one that ends before the bad row.
 - Selling or dividing off more than the owner holds stops a lot as a collection does. So does a row dated before the lot arrived or was divided off. Only a lot's first such row is reported.
 - A stopped lot is named on the statement of each of its owners, and is left out of both sides of the comparison.
 - If every lot is stopped, the default `--from` goes by their rows, since nothing is charged.
 - A period with no days is refused, as when `--through` is before the default `--from`.
 - The whole ledger is refused if it has no rows, or if a row can't be read, has an unknown grade, sells to the seller, creates a lot number a second time or names one that's never created.
-- Names and lot numbers that differ only in case, spacing or the kind of apostrophe are the same, and are printed as they were first spelled in the file. Spacing is any number of spaces, before, after or inside, no-break spaces and invisible characters included: `K 101` is `K101`. Other punctuation and accents count, so `K-101` is another lot. A tab or a line break inside a name is refused.
+- Names and lot numbers that differ only in case, spacing or the kind of apostrophe are the same, and are printed as they were first spelled in the file. Spacing is any number of spaces, before, after or inside, no-break spaces and invisible characters included: `K 101` is `K101`, and `Jo Ann` is `Joann`. Other punctuation and accents count, so `K-101` is another lot. A tab or a line break inside a name is refused.
 - A grade is matched to the rate card in the same way. If several of the card's grades match, the one that's spelled as typed, with straight apostrophes, is used. Failing that it's the first with the same case and spacing, or else the first.
 - A blank line has only ordinary spaces and tabs. A row of blank cells is skipped too, if it has as many as the header.
 - `grade` is ignored on any row but a receipt.

@@ -4,6 +4,8 @@ Works out what producers and buyers owe for tea in a Mombasa warehouse, and expl
 
 The old Python module, legacy/godown.py, charges for a whole lot until its last sack leaves. It passes all of the rent to the first buyer, and starts that buyer at the lowest rate. This command takes its rates from that module, but bills each sack for each day, through partial collections, divisions and resales, at rates that rise with the tea's age.
 
+**The rates are placeholders,** as are the 7 free days and the 14 days of grace. Put the real ones in legacy/godown.py before sending anyone a bill.
+
 ## Running it
 
 Building needs Python 3.11 or later and a C compiler. Keep tmp/main.foreign beside the program, and build again after changing the rates.
@@ -42,7 +44,9 @@ It's a CSV file with the columns `date,event,lot,sacks,owner,to,grade`, like [th
 
 In names, lot numbers and grades, the marks `'`, `’`, `‘`, `ʼ` and `` ` `` are all matched and sorted as `'`. So `Murang'a Tea` and `Murang’a Tea` are one owner, printed as first spelled, but `Muranga Tea` is someone else.
 
-A lot's first 7 days are free. A sack's first sale is its auction, and its producer goes on paying for 14 days of grace. After that, each day falls to whoever owns the sack.
+A lot's first 7 days are free. A sack's first sale is its auction, and its producer goes on paying for 14 days of grace. After that, each day falls to whoever owns the sack. A producer who has bought sacks back sells those before their unsold ones, and they get no new grace.
+
+One day's rows go in the file's order, so write a purchase above that day's collection. A collection that's written above the purchase it depends on stops its lot.
 
 A collection larger than the owner's remaining stock stops that lot from being billed, together with all that came from the same receipt. The other lots are still billed, and standard error names the row.
 

@@ -1,18 +1,24 @@
 # Notes
 
 ## Open questions
-None.
+- If a division's rows are removed while the lot that it came from is stopped, is it "gone from the ledger", or a division of a stopped lot? For now what was invoiced for it stands, and it's credited once that lot is put right.
+- Should there be a way back from a mistyped `--through`? A run through 2062 covers those days for good, and every earlier date is then refused. For now the ways out are a draft beforehand, or a copy of the book.
 
 ## Rules that must always hold
 1. Each day that a sack spends in the warehouse is either free or charged to exactly one party.
 2. Nobody pays for a sack before it arrives, or once it has been collected.
 3. The producer pays until the grace period after the auction ends. From then on, whoever owns the sack that day pays.
-4. Dividing or reselling a lot never resets its age: a day costs the old module's rate for the time since the tea arrived.
+4. Dividing or reselling a lot never resets its age: a day costs the rate card's rate for the time since the tea arrived.
 5. Selling, dividing and collecting never make or lose a sack.
 6. A collection larger than the owner's remaining stock stops that lot from being billed, and no other lot. The others are billed as if it weren't in the ledger.
 7. Every difference is explained: my old bill plus the listed differences is my new bill, to the sack-day and to the cent.
 8. Nobody is billed for a day after the date given as `--through`, and no date in one received lot changes what's charged for another.
 9. Which apostrophe is typed, the case of an event, blank lines and repeated ignored headings never change what anyone owes.
+10. With no lot stopped and one rate card, an owner's invoices add up, in sack-days and cents, to their statement from the latest run's ledger for all the book's days.
+11. An issued invoice never changes, and no number is skipped or used twice.
+12. A new rate card never changes what the book charges for a day already covered.
+13. While a received lot is stopped, nothing is charged or credited for it or its divisions.
+14. The book is saved, wholly or not at all, before any invoice is printed. A draft or a refusal leaves it alone.
 
 ## Other rules
 - The producer pays during the grace period. The free days are a separate allowance, counted from a lot's arrival.
@@ -24,7 +30,7 @@ None.
 - When an owner moves only some of their sacks in a lot, those that were auctioned first go first, and unsold ones last. So a producer's bought-back sacks are sold before their unsold ones, with no new grace.
 - A stop covers the lot as it was received, with every lot divided from it, for every owner and every period, even one that ends before the bad row.
 - Selling or dividing off more than the owner holds stops a lot as a collection does. So does a row dated before the lot arrived or was divided off. Only a lot's first such row is reported.
-- A stopped lot is named on the statement of each of its owners, and is left out of both sides of the comparison.
+- A stopped lot is named on the statement of each of its owners, but on no invoice, and is left out of both sides of the comparison.
 - If every lot is stopped, the default `--from` goes by their rows, since nothing is charged.
 - A period with no days is refused, as when `--through` is before the default `--from`.
 - The whole ledger is refused if it has no rows, or if a row can't be read, has an unknown grade, sells to the seller, creates a lot number a second time or names one that's never created.
@@ -35,3 +41,11 @@ None.
 - A quoted note may have several lines. But if it also has as many commas as a whole row, the ledger is refused, since that's how a row looks between two ditto marks.
 - In the comparison, an owner is a producer for the lots that they delivered, even if they buy some back, and a buyer for the rest.
 - The comparison counts only charged sack-days. Where just the rate differs, the change in sack-days is 0, and the reason says how many were repriced.
+- A correction is the sacks now chargeable to an owner for a lot, day and rate, less those invoiced so far. Consecutive days with the same lot, rate and difference make one line, even across runs. They're sorted by lot, first day and rate.
+- A lot number that's in the ledger is stopped or not as the ledger now has it. One that's gone goes with the received lot that it was last billed with.
+- Names and lot numbers match between the book and the ledger as they do within a ledger. An invoice has the ledger's spelling, even from a stopped lot's rows, or else the one last invoiced to anyone.
+- For a grade that's missing from a day's rate card, the card of the first later run that has it is used. A run counts even if it covered no days and issued nothing. A draft doesn't.
+- A lot's grade is matched to each of the book's rate cards as it's typed in the ledger.
+- `invoice` refuses any ledger that `statements` can't read. So one with no rows is refused and not credited, and so is one with a grade that's only on earlier rate cards.
+- `--from` is refused if any file has the book's name, even an empty one.
+- Of two runs at once, the one that comes to save second is refused if the first changed the book.

@@ -1,6 +1,7 @@
 // Values that several modules' tests share.
 import time
 import ./billing { Billing }
+import ./charges { Charge, Line }
 import ./days { Day, Span }
 import ./differences { Reason }
 import ./ledger
@@ -8,7 +9,7 @@ import ./legacy
 import ./lot { Action, Lot, Movement, Receipt, Sacks }
 import ./model { Model }
 import ./stock { Stock }
-import ./tariff { Band, Tariff }
+import ./tariff { Band, Rate, Tariff }
 
 pub const leaf_tariff = Tariff {
   free_days: 7,
@@ -27,6 +28,10 @@ pub fn lot_with(movements: [Movement]) -> Lot {
 }
 
 pub fn stock_after(movements: [Movement]) -> Stock { Stock.after(lot_with([]).receipt, movements) }
+
+pub fn line_of(start: Day, end: Day, sacks: Int, rate: Rate = 1.20) -> Line {
+  Line { span: Span { start, end }, sacks, charge: Charge { owner: "Ann", lot: "K1", rate } }
+}
 
 pub fn short_reason(reason: Reason) -> Text {
   match reason {

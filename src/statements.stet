@@ -1,6 +1,6 @@
 // Prints a statement for each owner, under the new billing.
-import unicode
 import ./billing { Billing, charged_to, owed }
+import ./layout
 import ./names
 import ./rent { Terms }
 import ./runs { Run }
@@ -83,33 +83,19 @@ fn total_due(lines: [Run<Terms>]) -> Tally {
 }
 
 fn itemize(lines: [Run<Terms>]) -> Text {
-  var rows: List<List<Text>> = [
-    ["Lot", "From", "Through", "Sacks", "Sack-days", "Rate", "Amount", "Basis"],
-  ]
-  var free = Tally {}
+  var rows = List<List<Text>>(), free = Tally {}
   for line in lines {
+    terms = line.detail
     sack_days = tally.sack_days(line.sacks, line.span)
-    charge = tally.charged(line, line.detail.rate)
-    if line.detail.rate is none { free = free.plus(Tally { sack_days }) }
-    rows.push([
-      line.detail.lot,
-      line.span.first_date().text(),
-      line.span.last_date().text(),
-      line.sacks.with_commas(),
-      sack_days.with_commas(),
-      line.detail.rate?.text() else "free",
-      charge.amount.text().with_commas(),
-      line.detail.basis.text,
-    ])
+    total = Tally { sack_days, amount: tally.charged(line, terms.rate).amount }
+    if terms.rate is none { free = free.plus(total) }
+    rate = terms.rate?.text() else "free"
+    rows.push(layout.line_row(terms.lot, line.span, line.sacks, rate, total, terms.basis.text))
   }
 
-  rows.push(total_row("Free", free))
-  rows.push(total_row("Due", total_due(lines)))
-  unicode.format_table(rows, [:left, :left, :left, :right, :right, :right, :right])
-}
-
-fn total_row(title: Str, total: Tally) -> List<Text> {
-  [title, "", "", "", total.sack_days.with_commas(), "", total.amount.text().with_commas()]
+  rows.push(layout.total_row("Free", free))
+  rows.push(layout.total_row("Due", total_due(lines)))
+  layout.with_headings(rows)
 }
 
 pub fn report(billed: Billing) -> Text {

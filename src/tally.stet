@@ -1,6 +1,5 @@
 // Exact totals of sack-days and their rent. Nothing is ever rounded.
 import ./days { Span }
-import ./lot { Sacks }
 import ./runs { Run }
 import ./tariff { Rate, Shillings }
 
@@ -29,8 +28,15 @@ pub spec fn cost<T>(run: Run<T>, rate: Rate?, unit: Unit) -> Int {
 // The ledger's numbers are too large to add up.
 pub data TotalTooLarge {}
 
-pub fn sack_days(sacks: Sacks, span: Span) -> Int {
+pub fn sack_days(sacks: Int, span: Span) -> Int {
   sacks.checked_mul(span.end - span.start) else fail TotalTooLarge {}
+}
+
+// Negative sacks give a credit.
+pub fn priced(sacks: Int, span: Span, rate: Rate) -> Tally {
+  count = sack_days(sacks, span)
+  cents = count.checked_mul(rate.units) else fail TotalTooLarge {}
+  Tally { sack_days: count, amount: Shillings.units(cents) }
 }
 
 // Returns what a run is charged at a rate. With no rate, none of its sack-days are charged.
@@ -49,9 +55,7 @@ pub fn charged<T>(run: Run<T>, rate: Rate?) -> Tally {
   }
 
   price = rate else return Tally {}
-  count = sack_days(run.sacks, run.span)
-  cents = count.checked_mul(price.units) else fail TotalTooLarge {}
-  Tally { sack_days: count, amount: Shillings.units(cents) }
+  priced(run.sacks, run.span, price)
 }
 
 pub fn Tally.plus(self, other: Tally) -> Tally {

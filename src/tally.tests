@@ -1,4 +1,6 @@
-fn three_days(sacks: Sacks) -> Run<Bool> {
+import ./lot
+
+fn three_days(sacks: lot.Sacks) -> Run<Bool> {
   Run { span: Span { start: 1, end: 4 }, sacks, detail: true }
 }
 

@@ -1,0 +1,31 @@
+// An invoice that has no number yet, and how it's printed.
+import time
+import ./charges { Line }
+import ./layout
+import ./rent { Basis }
+import ./tally { Tally }
+
+// A correction has no basis.
+pub data Item { line: Line, basis: Basis? = none }
+
+pub data Draft { owner: Text, through: time.Date, items: List<Item> }
+
+fn Item.row(self) -> List<Text> {
+  charge = @line.charge
+  basis = @basis?.text else "correction"
+  layout.line_row(charge.lot, @line.span, @line.sacks, charge.rate.text(), @line.total(), basis)
+}
+
+fn Draft.due(self) -> Tally {
+  var due = Tally {}
+  for item in @items { due = due.plus(item.line.total()) }
+
+  due
+}
+
+// `title` is "Draft", or "Invoice" and a number.
+pub fn Draft.printed(self, title: Str) -> Text {
+  var rows = @items.map(item => item.row())
+  rows.push(layout.total_row("Due", @due()))
+  "{title} for {@owner}, through {@through}, in KES\n{layout.with_headings(rows)}"
+}

@@ -1,0 +1,52 @@
+// The book of invoices, and the bytes of its file.
+import bytes { Bytes }
+import crc
+import ./charges { Line }
+import ./coverage { Coverage }
+import ./days { Boundary, Day }
+import ./draft { Draft }
+import ./tariff { Tariff }
+
+// The text is kept whole, so that no later change to the layout can alter a copy.
+pub data Invoice { number: Int, lines: List<Line>, text: Text }
+
+pub type Book { pub readonly coverage: Coverage, pub readonly invoices: List<Invoice> = [] }
+  // No number is skipped or used twice.
+  claim every at, invoice in @invoices { invoice.number == at + 1 }
+
+Book is Bytes { is_saved = true }
+
+pub fn Book.new(first_day: Day) -> Book { Book { coverage: Coverage(first_day) } }
+
+pub fn Book.cover(edit self, end: Boundary, card: Map<Text, Tariff>) {
+  @coverage.add_run(end, card)
+}
+
+// Gives a draft the next number, and returns the text to send.
+pub fn Book.issue(edit self, unnumbered: Draft) -> Text {
+  number = @invoices.size + 1
+  text = unnumbered.printed("Invoice {number}")
+  @invoices.push(Invoice { number, lines: unnumbered.items.map(item => item.line), text })
+  text
+}
+
+pub fn Book.copy_of(self, number: Int) -> Text? {
+  @invoices.first_where(invoice => invoice.number == number)?.text
+}
+
+const signature = "tea-rent book\n"
+
+// A file has the signature, a checksum of the rest, and then the book.
+pub fn Book.encode(self) -> List<u8> {
+  body = bytes.encode(self)
+  concat([signature, crc.crc64(0, body).be_bytes(), body])
+}
+
+// Returns none for anything but an intact book.
+pub fn decode(file: [u8]) -> Book? {
+  rest = try file.strip_prefix(signature)
+  checksum = try rest.be64(0)
+  body = rest[8..]
+  if crc.crc64(0, body) != checksum { return none }
+  bytes.try_decode<Book>(body)
+}

@@ -4,30 +4,46 @@ import glue
 import io
 import system
 import time
-import ./billing { Billing }
+import ./billing { Billing, Stopped }
+import ./book { Book }
 import ./comparison
 import ./days { Span }
 import ./differences
+import ./invoicing
 import ./ledger { Ledger }
 import ./legacy
 import ./lot { Lot, is_sound }
 import ./rate_card
 import ./statements
 import ./tally
+import ./tariff { Tariff }
 
 // Works out the rent on tea in the warehouse.
 type Command =
   | rates                                 // print the old module's rates
   | statements(ledger: cli.File, Period)  // print what each owner owes
   | compare(ledger: cli.File, Period)     // explain how that differs from the old billing
+  | invoice(ledger: cli.File, Invoicing)  // invoice the new days, and correct the earlier ones
+  | reprint(book: cli.File, number: Int)  // print an invoice as it was issued
 
 data Period {
   from: time.Date?,    // the first day to bill, by default the billed lots' first
   through: time.Date,  // the last day to bill
 }
 
+data Invoicing {
+  book: cli.File,      // the file that remembers what was invoiced
+  through: time.Date,  // the last day to invoice
+  from: time.Date?,    // start a new book, with this as its first day
+  draft: Bool,         // print drafts, and leave the book alone
+}
+
 Command is cli.Cli
 Period is cli.Cli { from as "--from DATE", through as "--through DATE" }
+
+Invoicing is cli.Cli {
+  book as "--book BOOK", through as "--through DATE", from as "--from DATE"
+}
 
 table Exit      | code: u8 {
   success       | 0
@@ -74,17 +90,102 @@ fn Period.span(self, entries: Ledger) -> Span {
   Span { start: first, end: last + 1 }
 }
 
+// Also returns the rate card that the lots took their tariffs from.
+fn read_ledger(file: cli.File) -> (Ledger, Map<Text, Tariff>) {
+  text = io.read_text(file.path()) catch e { fail invalid_input("{e}") }
+  tariffs = legacy.tariffs()
+  entries = ledger.read(text, tariffs) catch e { fail invalid_input("{file}: {e.message}") }
+  (entries, tariffs)
+}
+
+fn report_stops(stops: [Stopped]) -> Exit {
+  for stopped in stops { io.print_error("tea-rent: {stopped.explanation()}") }
+  if stops.is_empty() { :success } else { :lots_stopped }
+}
+
 // Bills the ledger in a file, and prints a report of the result.
 fn print_billing<E>(file: cli.File, period: Period, report: fn(Billing) -> Text fails E) -> Exit {
   claim before billing.bill_lots(lots, span) { period.is_met_by(span, lots) }
 
-  text = io.read_text(file.path()) catch e { fail invalid_input("{e}") }
-  tariffs = legacy.tariffs()
-  entries = ledger.read(text, tariffs) catch e { fail invalid_input("{file}: {e.message}") }
+  (entries, _) = read_ledger(file)
   billed = billing.bill_lots(entries.lots, period.span(entries))
   print(report(billed))
-  for stopped in billed.stopped { io.print_error("tea-rent: {stopped.explanation()}") }
-  if billed.stopped.is_empty() { :success } else { :lots_stopped }
+  report_stops(billed.stopped)
+}
+
+// Returns none if there's no such file.
+fn read_book_file(file: cli.File) -> List<u8>? {
+  io.read(file.path()) catch e {
+    if e.reason is :missing { return none }
+    fail invalid_input("{e}")
+  }
+}
+
+fn decode_book(file: cli.File, contents: [u8]) -> Book {
+  book.decode(contents) else fail invalid_input("{file} isn't an intact book of invoices")
+}
+
+fn Invoicing.open_book(self, saved: List<u8>?) -> Book {
+  contents = saved else {
+    from = @from else fail invalid_input("there's no book {@book}: to start one, give --from")
+    return Book(from.day_number())
+  }
+
+  if @from is not none {
+    fail invalid_input("{@book} already exists, and --from is only for a new book")
+  }
+
+  kept = decode_book(@book, contents)
+  covered = kept.coverage.span()
+  if @through.day_number() + 1 < covered.end {
+    fail invalid_input("{@book} covers {covered.last_date()}, so --through can't be before that")
+  }
+
+  kept
+}
+
+// `seen` is what the file held when this run read it. Saving over anything else would lose another
+// run's invoices, and use their numbers again.
+fn save_book(file: cli.File, seen: List<u8>?, changed: Book) {
+  io.update(file.path(), current => {
+    if current != seen {
+      fail invalid_input("{file} was changed by another run, so try again")
+    }
+
+    changed.encode()
+  }) catch io.Error(e) {
+    fail Failure { exit: :output_lost, message: "saving the book failed: {e}" }
+  }
+}
+
+fn invoice(file: cli.File, options: Invoicing) -> Exit {
+  saved = read_book_file(options.book)
+  var kept = options.open_book(saved)
+  (entries, card) = read_ledger(file)
+
+  // This refuses what a statement for all of the book's days would.
+  _ = Period { from: kept.coverage.span().first_date(), through: options.through }.span(entries)
+
+  prepared = invoicing.prepare(edit kept, entries, card, options.through)
+  var texts = List<Text>()
+  for draft in prepared.drafts {
+    texts.push(if options.draft { draft.printed("Draft") } else { kept.issue(draft) })
+  }
+
+  if not options.draft { save_book(options.book, saved, kept) }
+  print(if texts.is_empty() { "Nothing to invoice.\n" } else { texts.join("\n") })
+  report_stops(prepared.stopped)
+}
+
+fn reprint(file: cli.File, number: Int) {
+  contents = read_book_file(file) else fail invalid_input("there's no book {file}")
+  kept = decode_book(file, contents)
+  text = kept.copy_of(number) else {
+    count = kept.invoices.size.with_noun("invoice", "invoices")
+    fail invalid_input("there's no invoice {number}, as {file} has {count}")
+  }
+
+  print(text)
 }
 
 fn run(command: Command) -> Exit {
@@ -95,6 +196,11 @@ fn run(command: Command) -> Exit {
     }
     :statements(file, period) => print_billing(file, period, statements.report)
     :compare(file, period) => print_billing(file, period, comparison.report)
+    :invoice(file, options) => invoice(file, options)
+    :reprint(file, number) => {
+      reprint(file, number)
+      :success
+    }
   }
 }
 

@@ -1,5 +1,5 @@
 // These tests run the real main, with the real Python module, on a simulated machine.
-import server/scenarios { CommandResult, run_command, write_file }
+import server/scenarios { CommandResult, read_file_bytes, run_command, write_file }
 import ./fixtures { bill_as_in, printed_cells, printed_number }
 import ./legacy { Legacy }
 import ./model { Draw, Model }
@@ -415,5 +415,142 @@ test "a second column of sacks is refused" with scenarios {
   with_only(text, () => {
     expect run_command("statements ledger.csv --through 2026-09-30")
       == refused("ledger.csv: two columns have the same name, on line 1")
+  })
+}
+
+const september = """
+  date,event,lot,sacks,owner,to,grade
+  2026-09-01,receive,K101,40,Kericho Hills,,BP1
+  2026-09-05,sell,K101,40,Kericho Hills,Pwani Exports,
+  2026-09-10,receive,M7,20,Murang'a Tea,,PD
+
+  """
+
+const september_invoices = """
+  Invoice 1 for Kericho Hills, through 2026-09-30, in KES
+  Lot   From        Through     Sacks  Sack-days  Rate  Amount  Basis
+  K101  2026-09-08  2026-09-18     40        440  1.20  528.00  grace period
+  Due                                        440        528.00
+
+  Invoice 2 for Murang'a Tea, through 2026-09-30, in KES
+  Lot  From        Through     Sacks  Sack-days  Rate  Amount  Basis
+  M7   2026-09-17  2026-09-30     20        280  1.00  280.00  before auction
+  Due                                       280        280.00
+
+  Invoice 3 for Pwani Exports, through 2026-09-30, in KES
+  Lot   From        Through     Sacks  Sack-days  Rate  Amount  Basis
+  K101  2026-09-19  2026-09-30     40        480  1.20  576.00  bought at auction
+  Due                                        480        576.00
+
+  """
+
+const first_run = "invoice ledger.csv --book book --through 2026-09-30 --from 2026-09-01"
+const nothing = CommandResult { stdout: "Nothing to invoice.\n" }
+
+// Runs a scene on a machine whose book has September's invoices.
+fn after_september(scene: fn()) {
+  with_only(september, () => {
+    expect run_command(first_run) == CommandResult { stdout: september_invoices }
+    scene()
+  })
+}
+
+fn invoice_through(through: Str, text: Str) -> CommandResult {
+  write_file("ledger.csv", text)
+  run_command("invoice ledger.csv --book book --through {through}")
+}
+
+// Returns each invoice's heading and lines, with single spaces and without the table's headings.
+fn brief(printed: Str) -> List<Text> {
+  printed.lines()
+    .filter(line => not line.is_empty() and not line.starts_with("Lot "))
+    .map(line => line.trim_suffix(", in KES").words().list().join(" "))
+}
+
+test "each invoice is reprinted as it was issued" with scenarios {
+  after_september(() => {
+    expect [1, 2, 3].map(number => run_command("reprint book {number}").stdout).join("\n")
+      == september_invoices
+    for number in [-1, 0, 4] {
+      expect run_command("reprint book {number}")
+        == refused("there's no invoice {number}, as book has 3 invoices")
+    }
+
+    expect run_command("reprint absent 1") == refused("there's no book absent")
+  })
+}
+
+test "a run covers the days after the last one's, even if that had no lines" with scenarios {
+  with_only(september, () => {
+    expect run_command("invoice ledger.csv --book book --from 2026-09-01 --through 2026-09-07")
+      == nothing
+    expect invoice_through("2026-09-06", september)
+      == refused("book covers 2026-09-07, so --through can't be before that")
+    expect invoice_through("2026-09-30", september) == CommandResult { stdout: september_invoices }
+    expect invoice_through("2026-09-30", september) == nothing
+    expect brief(invoice_through("2026-10-01", september).stdout) == [
+      "Invoice 4 for Murang'a Tea, through 2026-10-01",
+      "M7 2026-10-01 2026-10-01 20 20 1.00 20.00 before auction",
+      "Due 20 20.00",
+      "Invoice 5 for Pwani Exports, through 2026-10-01",
+      "K101 2026-10-01 2026-10-01 40 40 1.80 72.00 bought at auction",
+      "Due 40 72.00",
+    ]
+  })
+}
+
+test "a draft doesn't start a book" with scenarios {
+  with_only(september, () => {
+    var drafts: Text = september_invoices
+    for number in 1..=3 { drafts = drafts.replace("Invoice {number}", "Draft") }
+    expect run_command("{first_run} --draft") == CommandResult { stdout: drafts }
+    expect read_file_bytes("book") is none
+  })
+}
+
+test "a book is only started by --from, and for at least a day" with scenarios {
+  invoice = "invoice ledger.csv --book book --through 2026-09-30{each("", " --draft")}"
+  with_only(september, () => {
+    expect run_command(invoice) == refused("there's no book book: to start one, give --from")
+    for from in ["2026-10-01", "2026-10-02"] {
+      expect run_command("{invoice} --from {from}") == refused(
+        "there are no days from {from} through 2026-09-30, so check --from and --through"
+      )
+    }
+
+    expect read_file_bytes("book") is none
+  })
+}
+
+test "a refusal prints no invoice and leaves the book alone" with scenarios {
+  options = "--book book --through 2026-10-31{each("", " --draft")}"
+  after_september(() => {
+    before = read_file_bytes("book")
+    expect run_command("invoice ledger.csv {options} --from 2026-09-01")
+      == refused("book already exists, and --from is only for a new book")
+    expect run_command("invoice absent {options}") == refused("\"absent\": no such file or folder")
+    write_file("empty", "date,event,lot,sacks,owner,to,grade\n")
+    expect run_command("invoice empty {options}") == refused("the ledger has no rows")
+    write_file("typo", "{september}2026-10-01,collect,K110,1,Pwani Exports,,")
+    expect run_command("invoice typo {options}")
+      == refused("typo: line 5: lot K110 was never received or divided off")
+    write_file("huge", "{september}2026-09-02,receive,Z1,{Int.max_value()},Zanzibar Teas,,PD")
+    expect run_command("invoice huge {options}") == refused("the totals are too large to count")
+    expect read_file_bytes("book") == before
+  })
+}
+
+test "a file that isn't an intact book is refused, and is left as it is" with scenarios {
+  after_september(() => {
+    intact = read_file_bytes("book") else panic("the book was saved")
+    edited = intact.replace("528.00", "128.00")
+    for contents in [[], copy september.bytes, copy intact[..intact.size - 1], edited] {
+      write_file("book", contents)
+      damaged = refused("book isn't an intact book of invoices")
+      expect invoice_through("2026-10-31", september) == damaged
+      expect run_command("reprint book 3") == damaged
+      expect run_command(first_run).exit_code == 2
+      expect read_file_bytes("book") == contents
+    }
   })
 }

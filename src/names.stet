@@ -38,4 +38,6 @@ pub fn choose(choices: [Text], name: Str) -> Text? {
 }
 
 // Sorts word by word, so "Tea Traders" comes before "Teapot".
-pub fn in_order(names: [Text]) -> List<Text> { names.sorted_by(name => folded(name, " ")) }
+pub fn sort_key(name: Str) -> Text { folded(name, " ") }
+
+pub fn in_order(names: [Text]) -> List<Text> { names.sorted_by(name => sort_key(name)) }

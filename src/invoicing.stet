@@ -2,14 +2,71 @@
 import time
 import ./billing { Billing, Stopped }
 import ./book { Book }
-import ./charges
+import ./charges { Charge, Line }
+import ./coverage { Coverage }
 import ./days { Span }
 import ./draft { Draft, Item }
 import ./ledger { Ledger }
-import ./names
+import ./lot { Lot }
+import ./names { Names }
+import ./rent
 import ./tariff { Tariff }
 
 pub data Prepared { drafts: List<Draft>, stopped: List<Stopped> }
+
+// A name keeps the spelling that it was first added with, so the ledger's go in first.
+data Spellings { owners: Names = Names.new(), numbers: Names = Names.new() }
+
+fn Spellings.new(lots: [Lot]) -> Spellings {
+  var spellings = Spellings {}
+  for received in lots {
+    for owner in received.owners() { _ = spellings.owners.add(owner) }
+    for number in received.numbers() { _ = spellings.numbers.add(number) }
+  }
+
+  spellings
+}
+
+// Returns every line in the book. It starts with the latest invoice, so a name that the ledger no
+// longer has is spelled as it was last invoiced.
+fn invoiced_lines(kept: Book, edit spellings: Spellings) -> List<Line> {
+  var lines = List<Line>()
+  for invoice in reverse kept.invoices {
+    for line in invoice.lines {
+      owner = spellings.owners.add(line.charge.owner)
+      number = spellings.numbers.add(line.charge.lot)
+      lines.push(Line { ..line, charge: Charge { owner, lot: number, rate: line.charge.rate } })
+    }
+  }
+
+  lines
+}
+
+// Returns what the billed lots should have been charged before the new days, on each day's own
+// card.
+fn due_lines(billed: Billing, covered: Coverage) -> List<Line> {
+  old_days = Span { start: covered.span().start, end: billed.period.start }
+  var lines = List<Line>()
+  for bill in billed.bills {
+    for part in covered.tariffs(bill.lot.grade) {
+      span = part.span.overlap(old_days) else continue
+      listed = rent.lines(bill.lot.receipt, part.tariff, bill.stock.parcels, span)
+      lines.append(listed.filter_map(run => charges.line_for(run)))
+    }
+  }
+
+  lines
+}
+
+fn corrections(kept: Book, lots: [Lot], billed: Billing) -> List<Item> {
+  var spellings = Spellings(lots)
+  var invoiced = invoiced_lines(kept, edit spellings)
+
+  // Nothing is due for a stopped lot, but that's no reason to credit it.
+  on_hold = Set.of(billed.stopped.flat_map(stopped => stopped.lot.numbers()))
+  invoiced.retain(line => not on_hold.has(line.charge.lot))
+  charges.corrections(due_lines(billed, kept.coverage), invoiced).map(line => Item { line })
+}
 
 // These are the statements' charged lines, in the statements' order.
 fn new_items(billed: Billing) -> List<Item> {
@@ -32,6 +89,9 @@ pub fn prepare(
 ) -> Prepared {
   new_days = Span { start: kept.coverage.span().end, end: through.day_number() + 1 }
   billed = billing.bill_lots(entries.lots, new_days)
+
+  // This comes first, since a grade may be on no card but this run's.
   kept.cover(new_days.end, card)
-  Prepared { drafts: by_owner(new_items(billed), through), stopped: billed.stopped }
+  items = corrections(kept, entries.lots, billed) + new_items(billed)
+  Prepared { drafts: by_owner(items, through), stopped: billed.stopped }
 }

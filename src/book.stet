@@ -10,7 +10,12 @@ import ./tariff { Tariff }
 // The text is kept whole, so that no later change to the layout can alter a copy.
 pub data Invoice { number: Int, lines: List<Line>, text: Text }
 
-pub type Book { pub readonly coverage: Coverage, pub readonly invoices: List<Invoice> = [] }
+// `origins` gives the received lot that each lot number was last billed with.
+pub type Book {
+  pub readonly coverage: Coverage,
+  pub readonly invoices: List<Invoice> = [],
+  pub origins: Map<Text, Text> = Map(),
+}
   // No number is skipped or used twice.
   claim every at, invoice in @invoices { invoice.number == at + 1 }
 

@@ -58,14 +58,28 @@ fn due_lines(billed: Billing, covered: Coverage) -> List<Line> {
   lines
 }
 
-fn corrections(kept: Book, lots: [Lot], billed: Billing) -> List<Item> {
-  var spellings = Spellings(lots)
-  var invoiced = invoiced_lines(kept, edit spellings)
+// Returns the book's origins, brought up to date by the lots that are billed now.
+fn latest_origins(kept: Book, billed: Billing, edit numbers: Names) -> Map<Text, Text> {
+  var origins = Map.of_pairs(kept.origins.map((number, origin) => {
+    (numbers.add(number), numbers.add(origin))
+  }))
 
-  // Nothing is due for a stopped lot, but that's no reason to credit it.
-  on_hold = Set.of(billed.stopped.flat_map(stopped => stopped.lot.numbers()))
-  invoiced.retain(line => not on_hold.has(line.charge.lot))
-  charges.corrections(due_lines(billed, kept.coverage), invoiced).map(line => Item { line })
+  for bill in billed.bills {
+    for number in bill.lot.numbers() { origins[number] = bill.lot.receipt.lot }
+  }
+
+  origins
+}
+
+// Returns the numbers of the stopped lots and their divisions, even those whose rows are gone.
+fn numbers_on_hold(stops: [Stopped], origins: Map<Text, Text>) -> Set<Text> {
+  in_ledger = Set.of(stops.flat_map(stopped => stopped.lot.numbers()))
+  var on_hold = copy in_ledger
+  for number, origin in origins {
+    if in_ledger.has(origin) { _ = on_hold.add(number) }
+  }
+
+  on_hold
 }
 
 // These are the statements' charged lines, in the statements' order.
@@ -92,6 +106,16 @@ pub fn prepare(
 
   // This comes first, since a grade may be on no card but this run's.
   kept.cover(new_days.end, card)
-  items = corrections(kept, entries.lots, billed) + new_items(billed)
+
+  var spellings = Spellings(entries.lots)
+  var invoiced = invoiced_lines(kept, edit spellings)
+  kept.origins = latest_origins(kept, billed, edit spellings.numbers)
+
+  // Nothing is due for a stopped lot, but that's no reason to credit it.
+  on_hold = numbers_on_hold(billed.stopped, kept.origins)
+  invoiced.retain(line => not on_hold.has(line.charge.lot))
+
+  corrections = charges.corrections(due_lines(billed, kept.coverage), invoiced)
+  items = corrections.map(line => Item { line }) + new_items(billed)
   Prepared { drafts: by_owner(items, through), stopped: billed.stopped }
 }

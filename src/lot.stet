@@ -26,17 +26,15 @@ pub fn Lot.owners(self) -> Set<Text> {
   owners
 }
 
-// Returns the numbers of the lots that were divided from it, or from one another.
-pub fn Lot.divisions(self) -> List<Text> {
-  var numbers = List<Text>()
+// Returns its own number, and those of all the lots that came from it.
+pub fn Lot.numbers(self) -> List<Text> {
+  var numbers: List<Text> = [@receipt.lot]
   for movement in @movements {
     if movement.action is :divide(new_lot) { numbers.push(new_lot) }
   }
 
   numbers
 }
-
-pub fn Lot.numbers(self) -> List<Text> { @divisions() + [@receipt.lot] }
 
 // The rest of this file says what a ledger's rows add up to, for claims to set the code beside.
 

@@ -691,3 +691,48 @@ test "a name is spelled as in the ledger, or else as it was last invoiced" with 
       == "Invoice 6 for MURANG’A TEA, through 2026-10-01"
   })
 }
+
+const two_lots = """
+  date,event,lot,sacks,owner,to,grade
+  2026-09-01,receive,K1,10,Nandi,,PD
+  2026-09-01,receive,K2,10,Nandi,,PD
+
+  """
+
+fn dividing(lot: Str) -> Text { "2026-09-09,divide,{lot},4,Nandi,A1,\n" }
+
+fn stopping(lot: Str) -> Text { "2026-09-10,collect,{lot},11,Nandi,,\n" }
+
+test "a stopped lot's division stands, even if its row is gone" with scenarios {
+  with_only(two_lots + dividing("K1"), () => {
+    expect run_command(first_run).exit_code == 0
+    stopped = two_lots + each(dividing("K1"), "") + stopping("K1")
+    for text in [copy stopped, stopped.replace("K1", "k 1")] {
+      outcome = invoice_through("2026-09-30", text)
+      expect outcome.exit_code == 1 and outcome.stdout == nothing.stdout
+    }
+
+    expect brief(invoice_through("2026-09-30", two_lots).stdout)[1..] == [
+      "A1 2026-09-09 2026-09-30 -4 -88 1.00 -88.00 correction",
+      "K1 2026-09-09 2026-09-30 4 88 1.00 88.00 correction",
+      "Due 0 0.00",
+    ]
+  })
+}
+
+test "a division that's moved to another lot is stopped with that one" with scenarios {
+  with_only(two_lots + dividing("K1"), () => {
+    expect run_command(first_run).exit_code == 0
+    moved = two_lots + dividing("K2") + stopping("K1")
+    expect brief(invoice_through("2026-09-30", moved).stdout)[1..]
+      == ["K2 2026-09-09 2026-09-30 -4 -88 1.00 -88.00 correction", "Due -88 -88.00"]
+
+    both_stopped = two_lots + stopping("K1") + stopping("K2")
+    expect invoice_through("2026-09-30", both_stopped).stdout == nothing.stdout
+    expect brief(invoice_through("2026-09-30", two_lots + stopping("K1")).stdout)[1..] == [
+      "A1 2026-09-09 2026-09-30 -4 -88 1.00 -88.00 correction",
+      "K2 2026-09-09 2026-09-30 4 88 1.00 88.00 correction",
+      "Due 0 0.00",
+    ]
+  })
+}

@@ -24,7 +24,7 @@ pub fn on(day: Day, owner: Str, action: Action, sacks: Sacks, lot: Str = "K1") -
 // Farm delivers 40 sacks as lot K1 on day 0, and then these movements happen.
 pub fn lot_with(movements: [Movement]) -> Lot {
   receipt = Receipt { day: 0, lot: "K1", producer: "Farm", sacks: 40 }
-  Lot { receipt, grade: "BP1", tariff: leaf_tariff, movements }
+  Lot { receipt, grade: "BP1", typed_grade: "BP1", tariff: leaf_tariff, movements }
 }
 
 pub fn stock_after(movements: [Movement]) -> Stock { Stock.after(lot_with([]).receipt, movements) }

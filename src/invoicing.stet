@@ -48,7 +48,7 @@ fn due_lines(billed: Billing, covered: Coverage) -> List<Line> {
   old_days = Span { start: covered.span().start, end: billed.period.start }
   var lines = List<Line>()
   for bill in billed.bills {
-    for part in covered.tariffs(bill.lot.grade) {
+    for part in covered.tariffs(bill.lot.typed_grade) {
       span = part.span.overlap(old_days) else continue
       listed = rent.lines(bill.lot.receipt, part.tariff, bill.stock.parcels, span)
       lines.append(listed.filter_map(run => charges.line_for(run)))

@@ -83,7 +83,7 @@ fn Entries.add(edit self, row: Row, line: Int, tariffs: Map<Text, Tariff>) {
         else fail invalid(line, "`grade` must be one of {tariffs.keys().join(", ")}")
       @create_number(number, line)
       receipt = Receipt { day, lot: number, producer: owner, sacks: row.sacks }
-      @lots.push(Lot { receipt, grade, tariff: tariffs[grade] })
+      @lots.push(Lot { receipt, grade, typed_grade: row.grade, tariff: tariffs[grade] })
       return
     }
     :sell => {

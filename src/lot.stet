@@ -12,8 +12,15 @@ pub type Action = sell(buyer: Text) | divide(new_lot: Text) | collect
 pub data Movement { line: Int, day: Day, lot: Text, owner: Text, sacks: Sacks, action: Action }
 
 // A lot as it was received. Its movements are in date order, and include those of every lot that
-// was divided from it.
-pub data Lot { receipt: Receipt, grade: Text, tariff: Tariff, movements: List<Movement> = [] }
+// was divided from it. `grade` is as today's rate card spells it, but on an earlier card
+// `typed_grade` may match a different one.
+pub data Lot {
+  receipt: Receipt,
+  grade: Text,
+  typed_grade: Text,
+  tariff: Tariff,
+  movements: List<Movement> = [],
+}
 
 // Returns everyone who is recorded as having owned some of the lot.
 pub fn Lot.owners(self) -> Set<Text> {

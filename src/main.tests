@@ -3,6 +3,7 @@ import server/scenarios { CommandResult, read_file_bytes, run_command, write_fil
 import ./fixtures { bill_as_in, printed_cells, printed_number }
 import ./legacy { Legacy }
 import ./model { Draw, Model }
+import ./tariff { Band, Rate }
 
 const example_ledger: [u8] = embed "../examples/ledger.csv"
 const example_statements: [u8] = embed "../examples/statements.txt"
@@ -734,5 +735,58 @@ test "a division that's moved to another lot is stopped with that one" with scen
       "K2 2026-09-09 2026-09-30 4 88 1.00 88.00 correction",
       "Due 0 0.00",
     ]
+  })
+}
+
+// Gives the next run a rate card with one rate for each grade.
+fn next_card(rates: [(Str, Rate)], free_days: Size = 7, grace_days: Size = 14) {
+  Legacy.tariffs.answer_next(:ok(Map.of(rates, ((grade, rate)) => {
+    ("{grade}", Tariff { free_days, grace_days, bands: [Band { from_age: 0, rate }] })
+  })))
+}
+
+test "a late lot's old days have the old rates, free days and grace" with scenarios {
+  late = "2026-09-21,receive,L1,1,Ann,,PD\n2026-09-22,sell,L1,1,Ann,Bob,"
+  after_september(() => {
+    next_card([("BP1", 5), ("PD", 9)], free_days: 0, grace_days: 0)
+    expect invoice_through("2026-09-30", september) == nothing
+    next_card([("BP1", 5), ("PD", 9)], free_days: 0, grace_days: 0)
+    expect brief(invoice_through("2026-10-02", september + late).stdout)[..6] == [
+      "Invoice 4 for Ann, through 2026-10-02",
+      "L1 2026-09-28 2026-09-30 1 3 1.00 3.00 correction",
+      "Due 3 3.00",
+      "Invoice 5 for Bob, through 2026-10-02",
+      "L1 2026-10-01 2026-10-02 1 2 9.00 18.00 bought at auction",
+      "Due 2 18.00",
+    ]
+
+    expect invoice_through("2026-10-02", september + late) == nothing
+  })
+}
+
+test "a new grade's old days take the first run's card that had it, and no draft's" with scenarios {
+  after_september(() => {
+    next_card([("BP1", 1), ("PD", 1), ("OP", 2)])
+    expect invoice_through("2026-09-30 --draft", september) == nothing
+    next_card([("BP1", 1), ("PD", 1), ("OP", 3)])
+    expect invoice_through("2026-09-30", september) == nothing
+    next_card([("BP1", 1), ("PD", 1), ("OP", 4)])
+    late = "{september}2026-09-22,receive,L1,1,Ann,,op"
+    expect brief(invoice_through("2026-10-01", late).stdout)[1..3] == [
+      "L1 2026-09-29 2026-09-30 1 2 3.00 6.00 correction",
+      "L1 2026-10-01 2026-10-01 1 1 4.00 4.00 before auction",
+    ]
+
+    expect invoice_through("2026-10-01", late).stderr.contains("line 5: `grade` must be one of")
+  })
+}
+
+test "a card that drops one of two like grades doesn't reprice the other's old days"
+    with scenarios {
+  with_only(two_lots, () => {
+    next_card([("Pd", 1), ("PD", 2)])
+    expect run_command(first_run).exit_code == 0
+    next_card([("Pd", 1)])
+    expect invoice_through("2026-09-30", two_lots) == nothing
   })
 }

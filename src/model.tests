@@ -43,6 +43,9 @@ pub data Season { deliveries: Deliveries, shuffle: Int, from: Date?, through: Da
 // seed.
 pub type Draw = generated(Season) | busy(seed: u32)
 
+// By default, this is the old module's rate card.
+pub data Card { free_days: Size = 7, grace_days: Size = 14, extra_cents: Size = 0 }
+
 // One sack on one day. Cents are 0 where nothing is charged.
 pub data Stored { day: Int, lot: Text, payer: Party, cents: Int, basis: Text }
 
@@ -60,6 +63,7 @@ pub data Sack { lot: Text, owner: Party, sales: List<Int> = [], is_here: Bool = 
 pub data ModelLot {
   number: Text,
   delivery: Delivery,
+  card: Card,
   sacks: List<Sack>,
   day: Int,
   first_sale: (Int, Party)? = none,
@@ -88,7 +92,7 @@ pub table basis_words(basis: Str) -> Str {
   else     => "bought on resale"
 }
 
-table cents_at(grade: Grade, age: Int) -> Int {
+pub table cents_at(grade: Grade, age: Int) -> Int {
   :leaf      | 0..=29  => 120
   :leaf      | 30..=59 => 180
   :leaf      | 60..=89 => 270
@@ -167,7 +171,7 @@ fn ModelLot.old_payer_and_cents(self) -> (Party, Int) {
 
 fn ModelLot.payer_and_basis(self, sack: Sack) -> (Party, Text) {
   auctioned = sack.sales.first() else return (@delivery.producer, "unsold")
-  if @day - auctioned < 14 { return (@delivery.producer, "grace") }
+  if @day - auctioned < @card.grace_days { return (@delivery.producer, "grace") }
   (sack.owner, if sack.sales.size == 1 { "bought" } else { "resold" })
 }
 
@@ -175,7 +179,7 @@ fn ModelLot.charge_sack(edit self, sack: Sack) {
   (old_payer, old_cents) = @old_payer_and_cents()
   (payer, basis) = @payer_and_basis(sack)
   age = @day - @delivery.arrival
-  cents = if age < 7 { 0 } else { cents_at(@delivery.grade, age) }
+  cents = if age < @card.free_days { 0 } else { cents_at(@delivery.grade, age) + @card.extra_cents }
   if sack.is_here {
     @stored.push(Stored { day: @day, lot: sack.lot, payer, cents, basis })
   }
@@ -205,13 +209,13 @@ fn ModelLot.wait_until(edit self, day: Int) {
   }
 }
 
-fn ModelLot.new(number: Str, delivery: Delivery) -> ModelLot {
+fn ModelLot.new(number: Str, delivery: Delivery, card: Card) -> ModelLot {
   whole = Sack { lot: number, owner: delivery.producer }
   count = 6 - delivery.missing_sacks
   day = delivery.arrival
   text = "{date(day)},receive,{number},{count},{whole.owner.name},,{delivery.grade.code}"
   rows: List<Row> = [Row { day, turn: number, text }]
-  var lot = ModelLot { number, delivery, sacks: List.filled(count, whole), day, rows }
+  var lot = ModelLot { number, delivery, card, sacks: List.filled(count, whole), day, rows }
   _ = lot.owners.add(delivery.producer)
   if delivery.mistake is some(:before_arrival) {
     lot.fault = Fault { row: lot.write_row(day - 1, whole, 1, :collect), held: 0 }
@@ -251,7 +255,7 @@ fn busy_deed(edit rng: random.Rng) -> Deed {
   }
 }
 
-fn busy_delivery(edit rng: random.Rng) -> Delivery {
+pub fn busy_delivery(edit rng: random.Rng) -> Delivery {
   var steps = List<Step>()
   for _ in 0..rng.below(14) {
     // Rows often share a day, where only the file gives their order.
@@ -295,9 +299,9 @@ pub fn Draw.season(self) -> Season {
   }
 }
 
-pub fn Model.new(season: Season) -> Model {
+pub fn Model.new(season: Season, card: Card = Card {}) -> Model {
   var lots = List<ModelLot>()
-  for position, delivery in season.deliveries { lots.push(ModelLot("K{position}", delivery)) }
+  for position, delivery in season.deliveries { lots.push(ModelLot("K{position}", delivery, card)) }
   rows = lots.flat_map(lot => lot.rows)
   billed_rows = lots.filter(lot => lot.fault is none).flat_map(lot => lot.rows)
   dated = (if billed_rows.is_empty() { rows } else { billed_rows }).map(row => row.day).sorted()

@@ -173,7 +173,15 @@ fn invoice(file: cli.File, options: Invoicing) -> Exit {
   }
 
   if not options.draft { save_book(options.book, saved, kept) }
-  print(if texts.is_empty() { "Nothing to invoice.\n" } else { texts.join("\n") })
+  print(if texts.is_empty() { "Nothing to invoice.\n" } else { texts.join("\n") }) catch e {
+    if options.draft or texts.is_empty() { fail e }
+
+    // Running again wouldn't print these.
+    last = kept.invoices.size
+    advice = "The book was saved, so reprint numbers {last - texts.size + 1} through {last}"
+    fail Failure { ..e, message: "{e.message}. {advice}" }
+  }
+
   report_stops(prepared.stopped)
 }
 

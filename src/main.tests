@@ -1,5 +1,7 @@
 // These tests run the real main, with the real Python module, on a simulated machine.
-import server/scenarios { CommandResult, read_file_bytes, run_command, write_file }
+import server/scenarios {
+  CommandResult, check_all_or_nothing, check_concurrent, read_file_bytes, run_command, write_file,
+}
 import ./book_model { ModelBook, Turn }
 import ./fixtures { bill_as_in, printed_cells, printed_number }
 import ./legacy { Legacy }
@@ -879,5 +881,43 @@ test "generated runs give the model's invoices, which add up to a statement" (
           == total_due(section_for(party, statements))
       }
     }
+  })
+}
+
+const second_run = "invoice ledger.csv --book book --through 2026-10-31"
+
+test "a run that can't save prints nothing, and uses no numbers" with scenarios {
+  after_september(() => {
+    before = read_file_bytes("book")
+    scenarios.set_disk_fault(each(:full, :error))
+    outcome = run_command(second_run)
+    expect outcome.exit_code == 4 and outcome.stdout == ""
+    expect outcome.stderr.starts_with("tea-rent: saving the book failed: ")
+    expect read_file_bytes("book") == before
+
+    scenarios.set_disk_fault(:ok)
+    expect run_command(second_run).stdout.starts_with("Invoice 4 for")
+  })
+}
+
+test "a new book is saved wholly or not at all" with scenarios {
+  with_only(september, () => check_all_or_nothing(first_run))
+}
+
+test "a later run is saved wholly or not at all" with scenarios {
+  after_september(() => check_all_or_nothing(second_run))
+}
+
+test "of two runs that start a book at once, one is refused" with scenarios {
+  with_only(september, () => {
+    check_concurrent(first_run, first_run.replace("09-30", "09-20"), busy: ["another run"])
+  })
+}
+
+test "two runs at once issue what they would one after the other" with scenarios {
+  after_september(() => {
+    write_file("repaired.csv", repaired)
+    other = second_run.replace("ledger.csv", "repaired.csv")
+    check_concurrent(second_run, other, busy: ["another run"])
   })
 }

@@ -36,6 +36,31 @@ expect_exit 0 "$PROGRAM" compare ledger.csv --through 2026-09-30
 expect_text out '48.00'
 expect_exit 4 sh -c '"$PROGRAM" statements ledger.csv --through 2026-09-30 > /dev/full'
 
+invoice() { "$PROGRAM" invoice ledger.csv --through 2026-09-30 "$@"; }
+
+expect_exit 4 invoice --book absent/book --from 2026-09-01
+[ ! -s out ]
+mkdir books
+expect_exit 2 invoice --book books
+
+# Invoices that were saved and couldn't be printed aren't lost.
+invoice_to_full_disk() { invoice "$@" > /dev/full; }
+expect_exit 4 invoice_to_full_disk --book books/rent --from 2026-09-01
+expect_text err 'reprint numbers 1 through 1'
+expect_exit 0 "$PROGRAM" reprint books/rent 1
+expect_text out 'Invoice 1 for Farm'
+
+# Of several runs at once, exactly one issues the correction, and the others find it or are refused.
+sed 's/40/30/' ledger.csv > fewer.csv
+for run in 1 2 3 4 5 6; do
+  "$PROGRAM" invoice fewer.csv --book books/rent --through 2026-09-30 > "run$run" 2>&1 &
+done
+wait
+cat run? | grep -v -e '^Nothing to invoice' -e 'changed by another run' > issued
+expect_exit 0 "$PROGRAM" reprint books/rent 2
+cmp out issued
+expect_exit 2 "$PROGRAM" reprint books/rent 3
+
 echo '2026-09-10,collect,K1,1,Farm,,' >> ledger.csv
 expect_exit 1 "$PROGRAM" statements ledger.csv --through 2026-09-30
 expect_text err 'Farm collects 1 sack of K1, but holds 0'

@@ -1,5 +1,5 @@
 #!/usr/bin/env python3
-"""Runs the built program on large ledgers, and checks that its two reports agree on the totals."""
+"""Runs the built program on large ledgers, and checks that its reports and invoices agree on the totals."""
 
 import os
 import subprocess
@@ -42,21 +42,42 @@ def totals(command, title, options):
     return [[Decimal(word.replace(",", "")) for word in words[1:]] for words in lines]
 
 
-def check(rows, expected_sack_days, *options):
+def write_ledger(rows):
     with open("ledger.csv", "w") as ledger:
         ledger.write("date,event,lot,sacks,owner,to,grade\n")
         ledger.writelines(rows)
 
+
+def check_invoices(rows, expected):
+    """Invoices half a year with rows missing, and then the whole year with all of them."""
+    write_ledger(rows[: len(rows) // 3])
+    due = totals("invoice", "Due", ["--book", "book", "--from", str(START), "--through", "2026-06-30"])
+    write_ledger(rows)
+    due += totals("invoice", "Due", ["--book", "book", "--through", "2026-12-31"])
+    assert [sum(column) for column in zip(*due)] == expected
+    assert totals("invoice", "Due", ["--book", "book", "--through", "2026-12-31"]) == []
+    os.remove("book")
+
+
+def check(rows, expected_sack_days, *options):
+    write_ledger(rows)
     due = totals("statements", "Due", options)
     [[_, _, sack_days, rent, _, _]] = totals("compare", "Everyone", options)
     assert sack_days == expected_sack_days, (sack_days, expected_sack_days)
     assert [sum(column) for column in zip(*due)] == [sack_days, rent]
+    return [sack_days, rent]
 
 
-check(busy_year(50_000), 50_000 * 1540, "--through", "2026-12-31")
-check(sack_by_sack(5_000), sum(100 + n % 50 for n in range(5_000)), "--through", "2026-12-31")
+for rows, sack_days in [
+    (list(busy_year(50_000)), 50_000 * 1540),
+    (list(sack_by_sack(5_000)), sum(100 + n % 50 for n in range(5_000))),
+]:
+    check_invoices(rows, check(rows, sack_days, "--through", "2026-12-31"))
 
 # A lot that's never collected, billed over the whole calendar.
 charged_days = (date.max - START).days + 1 - 7
 forgotten = [row(0, "receive", "L", 1_000_000, "Estate", grade="PD")]
 check(forgotten, 1_000_000 * charged_days, "--from", "0000-01-01", "--through", "9999-12-31")
+whole_calendar = ["--book", "book", "--from", "0000-01-01", "--through", "9999-12-31"]
+assert totals("invoice", "Due", whole_calendar)[0][0] == 1_000_000 * charged_days
+assert totals("invoice", "Due", ["--book", "book", "--through", "9999-12-31"]) == []

@@ -116,7 +116,7 @@ fn print_billing<E>(file: cli.File, period: Period, report: fn(Billing) -> Text 
 // Returns none if there's no such file.
 fn read_book_file(file: cli.File) -> List<u8>? {
   io.read(file.path()) catch e {
-    if e.reason is :missing { return none }
+    if e.reason is :missing | :not_folder { return none }
     fail invalid_input("{e}")
   }
 }

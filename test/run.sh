@@ -38,10 +38,16 @@ expect_exit 4 sh -c '"$PROGRAM" statements ledger.csv --through 2026-09-30 > /de
 
 invoice() { "$PROGRAM" invoice ledger.csv --through 2026-09-30 "$@"; }
 
-expect_exit 4 invoice --book absent/book --from 2026-09-01
-[ ! -s out ]
+for nowhere in absent/book ledger.csv/book; do
+  expect_exit 4 invoice --book $nowhere --from 2026-09-01
+  [ ! -s out ]
+  expect_exit 2 invoice --book $nowhere
+  expect_text err --from
+done
+
 mkdir books
 expect_exit 2 invoice --book books
+expect_exit 2 invoice --book books --from 2026-09-01
 
 # Invoices that were saved and couldn't be printed aren't lost.
 invoice_to_full_disk() { invoice "$@" > /dev/full; }

@@ -14,10 +14,14 @@ pub data Invoice { number: Int, lines: List<Line>, text: Text }
 pub type Book {
   pub readonly coverage: Coverage,
   pub readonly invoices: List<Invoice> = [],
-  pub origins: Map<Text, Text> = Map(),
+  pub readonly origins: Map<Text, Text> = Map(),
 }
   // No number is skipped or used twice.
   claim every at, invoice in @invoices { invoice.number == at + 1 }
+  // An issued invoice never changes.
+  claim every method { @invoices.starts_with((old self).invoices) }
+  // Nor does the tariff that a day has for a grade.
+  claim every method { @coverage.keeps_tariffs_of((old self).coverage) }
 
 Book is Bytes { is_saved = true }
 
@@ -27,8 +31,17 @@ pub fn Book.cover(edit self, end: Boundary, card: Map<Text, Tariff>) {
   @coverage.add_run(end, card)
 }
 
+pub fn Book.set_origins(edit self, take origins: Map<Text, Text>) { @origins = origins }
+
 // Gives a draft the next number, and returns the text to send.
 pub fn Book.issue(edit self, unnumbered: Draft) -> Text {
+  claim if succeeds {
+    @invoices.size == (old self).invoices.size + 1
+      and @invoices.last() is some(issued)
+      and issued.text == result
+      and issued.lines == unnumbered.items.map(item => item.line)
+  }
+
   number = @invoices.size + 1
   text = unnumbered.printed("Invoice {number}")
   @invoices.push(Invoice { number, lines: unnumbered.items.map(item => item.line), text })
@@ -36,6 +49,8 @@ pub fn Book.issue(edit self, unnumbered: Draft) -> Text {
 }
 
 pub fn Book.copy_of(self, number: Int) -> Text? {
+  claim result == if 1 <= number <= @invoices.size { @invoices[number - 1].text } else { none }
+
   @invoices.first_where(invoice => invoice.number == number)?.text
 }
 

@@ -3,7 +3,7 @@ import time
 import ./charges { Line }
 import ./layout
 import ./rent { Basis }
-import ./tally { Tally }
+import ./tally { Tally, Unit }
 
 // A correction has no basis.
 pub data Item { line: Line, basis: Basis? = none }
@@ -17,6 +17,12 @@ fn Item.row(self) -> List<Text> {
 }
 
 fn Draft.due(self) -> Tally {
+  claim if succeeds {
+    every unit: Unit {
+      result.counted_in(unit) == @items.sum(item => item.line.cost(unit))
+    }
+  }
+
   var due = Tally {}
   for item in @items { due = due.plus(item.line.total()) }
 

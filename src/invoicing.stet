@@ -90,8 +90,25 @@ fn new_items(billed: Billing) -> List<Item> {
 }
 
 fn by_owner(items: [Item], through: time.Date) -> List<Draft> {
+  // Each item is on its owner's draft, and on nobody else's.
+  claim every unnumbered in result {
+    unnumbered.items == items.filter(item => item.line.charge.owner == unnumbered.owner)
+  }
+
+  claim every item in items {
+    result.map(unnumbered => unnumbered.owner).count_of(item.line.charge.owner) == 1
+  }
+
   grouped = items.group_by(item => item.line.charge.owner)
-  names.in_order(grouped.keys()).map(owner => Draft { owner, through, items: grouped[owner] })
+  owners = names.in_order(grouped.keys())
+  prove every owner: Text { owners.count_of(owner) == grouped.keys().count_of(owner) }
+  prove every owner: Text {
+    if grouped.has(owner) { grouped.keys().count_of(owner) == 1 }
+  }
+
+  drafts = owners.map(owner => Draft { owner, through, items: grouped[owner] })
+  prove drafts.map(unnumbered => unnumbered.owner) == owners
+  drafts
 }
 
 // Records in the book that its days are covered up to `through`, but issues nothing.
@@ -101,6 +118,8 @@ pub fn prepare(
   card: Map<Text, Tariff>,
   through: time.Date,
 ) -> Prepared {
+  claim kept.invoices == (old kept).invoices
+
   new_days = Span { start: kept.coverage.span().end, end: through.day_number() + 1 }
   billed = billing.bill_lots(entries.lots, new_days)
 
@@ -109,7 +128,7 @@ pub fn prepare(
 
   var spellings = Spellings(entries.lots)
   var invoiced = invoiced_lines(kept, edit spellings)
-  kept.origins = latest_origins(kept, billed, edit spellings.numbers)
+  kept.set_origins(latest_origins(kept, billed, edit spellings.numbers))
 
   // Nothing is due for a stopped lot, but that's no reason to credit it.
   on_hold = numbers_on_hold(billed.stopped, kept.origins)

@@ -53,6 +53,10 @@ table Exit      | code: u8 {
   output_lost   | 4
 }
 
+// Nothing else writes a file.
+claim never uses files except [files.read, save_book]
+claim never uses save_book except [invoice]
+
 type Failure { exit: Exit, message: Text }
 
 fn print(report: Str) {
@@ -159,6 +163,14 @@ fn save_book(file: cli.File, seen: List<u8>?, changed: Book) {
 }
 
 fn invoice(file: cli.File, options: Invoicing) -> Exit {
+  claim if options.draft { save_book never called }
+  claim before print(_) { options.draft or save_book returned _ }
+
+  // The book that's saved has every invoice of the one that was read.
+  claim before save_book(_, _, changed) {
+    last Invoicing.open_book returned was and changed.invoices.starts_with(was.invoices)
+  }
+
   saved = read_book_file(options.book)
   var kept = options.open_book(saved)
   (entries, card) = read_ledger(file)

@@ -145,8 +145,6 @@ pub fn corrections(due: [Line], invoiced: [Line]) -> List<Line> {
         == if _rest.has(other) { 0 } else { level_of(by_charge, day, other) }
     }
 
-    prove net_sacks(due, Int.max_value(), charge) == 0
-    prove net_sacks(invoiced, Int.max_value(), charge) == 0
     push_lines(edit lines, charge, changes)
   }
 

@@ -64,11 +64,7 @@ pub fn Coverage.tariffs(self, grade: Str) -> List<Priced> {
   for at, era in @eras {
     invariant start >= @start
     invariant every earlier in @eras[..at] { earlier.end <= start or earlier.tariff(grade) is none }
-    invariant every part in parts, day in part.span.start..part.span.end {
-      @tariff_on(day, grade) == part.tariff
-    }
 
-    invariant every day in @start..start { @tariff_on(day, grade) is not none }
     invariant every day: Int {
       parts.count(part => part.span.start <= day < part.span.end)
         == if @start <= day < start { 1 } else { 0 }

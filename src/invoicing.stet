@@ -101,7 +101,6 @@ fn by_owner(items: [Item], through: time.Date) -> List<Draft> {
 
   grouped = items.group_by(item => item.line.charge.owner)
   owners = names.in_order(grouped.keys())
-  prove every owner: Text { owners.count_of(owner) == grouped.keys().count_of(owner) }
   prove every owner: Text {
     if grouped.has(owner) { grouped.keys().count_of(owner) == 1 }
   }

@@ -1,6 +1,6 @@
 # tea-rent
 
-Works out what producers and buyers owe for tea in a Mombasa warehouse, and explains how that differs from the old billing.
+Works out what producers and buyers owe for tea in a Mombasa warehouse, and explains how that differs from the old billing. It also keeps a book of invoices, and corrects what was already billed.
 
 The old Python module, legacy/godown.py, charges for a whole lot until its last sack leaves. It passes all of the rent to the first buyer, and starts that buyer at the lowest rate. This command takes its rates from that module, but bills each sack for each day, through partial collections, divisions and resales, at rates that rise with the tea's age.
 
@@ -31,6 +31,34 @@ Both commands need `--through`, the last day to bill. The period includes both o
 
 A mistyped date that still adds up is believed for its own lot. If a collection is typed as 2062, those sacks go on being charged up to `--through`, with no warning. No other received lot's charges change.
 
+## The monthly routine
+
+The first month, start a book with `--from`. That fixes its first day, and earlier days are never charged.
+
+    tmp/main invoice examples/ledger.csv --book rent.book --from 2026-09-01 --through 2026-09-30
+
+Each month after that:
+
+1. Add the new rows to the same ledger, and mend any wrong ones where they stand.
+2. Read a draft, which changes nothing. Check its date: once a day is covered, an earlier `--through` is refused.
+
+       tmp/main invoice examples/ledger.csv --book rent.book --through 2026-10-31 --draft
+
+3. Run that again without `--draft`, and send the invoices that it prints. Then back up the book.
+4. If a lot was stopped, mend its row. It catches up next month, or now if you run the same `--through` again.
+
+**Never remove old rows from the ledger,** even for tea that left long ago, and never start a fresh ledger for the same book. A lot that's gone from the ledger is credited in full. Keep old grades on the rate card too, since a row with an unknown grade is refused.
+
+Each owner with a line gets one invoice. Its corrections come first: for every day covered before, they're what the ledger now makes chargeable, less what was invoiced. The new days follow, as `statements` charges them. `Due` may be zero or negative. With no lines for anyone it prints `Nothing to invoice.`, and the days still count as covered.
+
+While a lot is stopped, nothing is charged or credited for it or its divisions. Standard error says so, and the invoices don't.
+
+A day keeps the rates, free days and grace of the run that first covered it, even for a lot that's entered late. So invoice the days at the old rates before you change them. A grade that wasn't on a day's card takes the first later run's card that has it.
+
+    tmp/main reprint rent.book 2
+
+`reprint` prints an invoice exactly as it was issued. The book is saved before anything is printed, so if a run's output is lost, running it again won't bring it back: reprint from the last number that you sent. The book is one binary file, and is refused if it's damaged or edited. Of two runs at once that would both change it, one is refused, and can be run again.
+
 ## The ledger
 
 It's a CSV file with the columns `date,event,lot,sacks,owner,to,grade`, like [this example](examples/ledger.csv). Dates are written as 2026-09-01, and events in any case. Blank lines are skipped, and messages give the file's own line numbers. Other columns are ignored, even if they share a heading, but none of these seven headings may be repeated, in any case.
@@ -54,9 +82,9 @@ A collection larger than the owner's remaining stock stops that lot from being b
 |-|-|
 | 0 | Every lot was billed. |
 | 1 | The report was printed, but some lots were stopped. |
-| 2 | The command line or the ledger is invalid, or its totals are too large to count. |
+| 2 | The command line, the ledger or the book is invalid, the totals are too large to count, or another run changed the book. No invoice was issued. |
 | 3 | The old module failed, or its bill couldn't be explained. |
-| 4 | The report couldn't be written. |
+| 4 | The report couldn't be written, or saving the book failed. The message says which. |
 | 101 | The command crashed, or its Python process was killed. |
 
 ## What's proved and what's tested
@@ -69,7 +97,7 @@ Proved, about stock:
 - A lot is stopped if one of its rows is dated before it arrived, or takes more than the earlier rows left that owner. Every other lot is billed, once, whatever lots are beside it.
 - The sacks' histories have the ledger's dates: on every day since the tea arrived, they give each owner the stock that the rows up to that day add up to.
 
-Proved, about the period that's billed:
+Proved, about the period of `statements` and `compare`:
 - It ends on the date given as `--through`, whatever the ledger says.
 - It begins on the date given as `--from`. Without one, no billed lot arrived before it begins.
 
@@ -85,6 +113,13 @@ Proved, about the reports' figures:
 - An owner's old bill plus their listed differences is their new bill, over all of their lots. This rests on the check below.
 - A row of the summary is the sum of the owners that are put in it, and its change is the sum of their listed differences.
 
+Proved, about the book:
+- Invoices are numbered from 1, with none skipped or used twice. The book that a run saves begins with every invoice of the one that it opened, unchanged, and the copy for a number is the text that was issued under it.
+- Once a day has rates, free days and grace for a grade, no later rate card changes them, and those are the ones that are looked up for it. That the corrections are then worked out from them is only tested.
+- For each owner, lot, day and rate, what was invoiced plus the corrections is what's now chargeable. Gathering those two sides from the book and the ledger is only tested.
+- A run puts each of its lines on one invoice, which is its owner's. `Due` is the exact sum of an invoice's lines.
+- Invoices are printed only after the book has been saved. A draft writes no file, and nor does any other command.
+
 Checked on every comparison: for each owner and lot, the old bill plus the listed differences is the new bill, in sack-days and in cents. Where the reason is that tea is aged from arrival, the old rate is the one for the time since the first sale. If either check fails, nothing is printed.
 
 Only tested:
@@ -96,5 +131,9 @@ Only tested:
 - That a good ledger isn't refused, and that totals are called too large only when they are.
 - The basis given for each line, and the dates, rates and reason given for each difference. That the differences always add up, so that the checks pass.
 - Who counts as a producer, which owners go in each row of the summary, the total of free days, the notices of stopped lots, and all printing.
+- That an owner's invoices add up to their statement, that a stopped lot's invoices stand, matching names and grades between the book and the ledger, and the order and merging of corrections.
+- Reading the book's file, refusing a damaged one, and the other refusals. That a kill, a power cut or a failing disk leaves the old book or the new, and that two runs at once don't both use a number.
 
 For these, generated ledgers go through a model, src/model.tests, that walks the warehouse one sack and one day at a time. They have up to four lots that share owners, with three grades, shuffled rows, mistakes, and periods that begin or end among the rows. Both printed reports are read back and compared with the model, sack-day by sack-day. A ledger of 50,000 lots and 350,000 rows takes about 4 seconds and 400 MB to compare. Time grows faster with the rows of a single lot: one that's sold and collected in 20,000 parts takes about as long.
+
+A second model, src/book_model.tests, follows five runs of `invoice` a day at a time, while rows arrive late, lots are stopped, mended, regraded and removed, and the rate card changes. With those 50,000 lots, a year's book is about 60 MB, and a run takes about 3 seconds and 550 MB. Both grow with the book, since every run reads all of it.

@@ -57,7 +57,7 @@ A day keeps the rates, free days and grace of the run that first covered it, eve
 
     tmp/main reprint rent.book 2
 
-`reprint` prints an invoice exactly as it was issued. The book is saved before anything is printed, so if a run's output is lost, running it again won't bring it back: reprint from the last number that you sent. The book is one binary file, and is refused if it's damaged or edited. Of two runs at once that would both change it, one is refused, and can be run again.
+`reprint` prints an invoice exactly as it was issued. The book is saved before anything is printed, so if a run's output is lost, running it again won't bring it back: reprint from the last number that you sent. Check for that after a crash or a failed save too, since the book may have been saved just before it. The book is one binary file, and is refused if it's damaged or edited. Of two runs at once that would both change it, one is refused, and can be run again.
 
 ## The ledger
 
@@ -117,7 +117,7 @@ Proved, about the book:
 - Invoices are numbered from 1, with none skipped or used twice. The book that a run saves begins with every invoice of the one that it opened, unchanged, and the copy for a number is the text that was issued under it.
 - Once a day has rates, free days and grace for a grade, no later rate card changes them, and those are the ones that are looked up for it. That the corrections are then worked out from them is only tested.
 - For each owner, lot, day and rate, what was invoiced plus the corrections is what's now chargeable. Gathering those two sides from the book and the ledger is only tested.
-- A run puts each of its lines on one invoice, which is its owner's. `Due` is the exact sum of an invoice's lines.
+- When a run's lines are grouped into drafts, each goes on its owner's, once, and on nobody else's. `Due` is the exact sum of a draft's lines. That every draft is then issued and printed is only tested.
 - Invoices are printed only after the book has been saved. A draft writes no file, and nor does any other command.
 
 Checked on every comparison: for each owner and lot, the old bill plus the listed differences is the new bill, in sack-days and in cents. Where the reason is that tea is aged from arrival, the old rate is the one for the time since the first sale. If either check fails, nothing is printed.
@@ -132,7 +132,7 @@ Only tested:
 - The basis given for each line, and the dates, rates and reason given for each difference. That the differences always add up, so that the checks pass.
 - Who counts as a producer, which owners go in each row of the summary, the total of free days, the notices of stopped lots, and all printing.
 - That an owner's invoices add up to their statement, that a stopped lot's invoices stand, matching names and grades between the book and the ledger, and the order and merging of corrections.
-- Reading the book's file, refusing a damaged one, and the other refusals. That a kill, a power cut or a failing disk leaves the old book or the new, and that two runs at once don't both use a number.
+- Writing and reading the book's file, refusing a damaged one, and the other refusals. That a kill, a power cut or a failing disk leaves the old book or the new, and that two runs at once don't both use a number.
 
 For these, generated ledgers go through a model, src/model.tests, that walks the warehouse one sack and one day at a time. They have up to four lots that share owners, with three grades, shuffled rows, mistakes, and periods that begin or end among the rows. Both printed reports are read back and compared with the model, sack-day by sack-day. A ledger of 50,000 lots and 350,000 rows takes about 4 seconds and 400 MB to compare. Time grows faster with the rows of a single lot: one that's sold and collected in 20,000 parts takes about as long.
 

@@ -97,7 +97,15 @@ fn correction_lines(differences: Map<Cell, Int>, party: Party) -> List<Text> {
   lines
 }
 
-// Takes a turn, and returns each party's corrections.
+// Whether a party's lines come to nothing, given the sacks that they add to each cell.
+fn ModelBook.passes_over(self, party: Party, added: Map<Cell, Int>) -> Bool {
+  own = added.keys().filter(cell => cell.payer == party)
+  if own.sum(cell => added[cell] * cell.cents) != 0 { return false }
+  cards = Set.of(@runs.map(run => (run.card, run.missing)))
+  cards.size > 1 or own.sum(cell => added[cell]) == 0
+}
+
+// Takes a turn, and returns the corrections of each party who gets an invoice.
 pub fn ModelBook.run(edit self, turn: Turn) -> Map<Party, List<Text>> {
   @runs.push(turn)
   stopped = turn.walked(@first_day, turn.through, turn.card).stopped_lots()
@@ -109,12 +117,16 @@ pub fn ModelBook.run(edit self, turn: Turn) -> Map<Party, List<Text>> {
     }
   }
 
+  var added = copy differences
+  add_sacks(edit added, @chargeable(turn, @runs.size - 1))
+  billed = Party.all.filter(party => not @passes_over(party, added))
   if turn.is_draft {
     _ = @runs.pop()
   } else {
-    for cell, sacks in differences { @invoiced.get_or_insert(cell, 0) += sacks }
-    add_sacks(edit @invoiced, @chargeable(turn, @runs.size - 1))
+    for cell, sacks in added {
+      if billed.has(cell.payer) { @invoiced.get_or_insert(cell, 0) += sacks }
+    }
   }
 
-  Map.of(Party.all, party => (party, correction_lines(differences, party)))
+  Map.of(billed, party => (party, correction_lines(differences, party)))
 }

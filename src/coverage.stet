@@ -17,6 +17,9 @@ pub fn Coverage.new(start: Day) -> Coverage { Coverage { start } }
 
 pub fn Coverage.span(self) -> Span { Span { start: @start, end: @eras.last()?.end else @start } }
 
+// Whether every run so far had the same rate card.
+pub fn Coverage.has_one_card(self) -> Bool { @eras.all(era => era.card == @eras[0].card) }
+
 // The first run that covered a day gives its tariff, or else the first later one that had the
 // grade.
 pub spec fn Coverage.tariff_on(self, day: Int, grade: Str) -> Tariff? {

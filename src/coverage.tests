@@ -19,6 +19,16 @@ test "each day keeps the card of the run that first covered it" {
   expect covered.listed("PD") == ["5..20: 1", "20..30: 3"]
 }
 
+test "any run with other terms makes a second card, but reordering the grades doesn't" {
+  var covered = Coverage(0)
+  covered.add_run(10, card([("PD", 1), ("BP1", 1)]))
+  covered.add_run(20, card([("BP1", 1), ("PD", 1)]))
+  expect covered.has_one_card()
+  covered.add_run(20, card([("BP1", 1), ("PD", 2)]))
+  covered.add_run(30, card([("PD", 1), ("BP1", 1)]))
+  expect not covered.has_one_card()
+}
+
 test "a missing grade takes the first later card that has it, even one that covered no days" {
   var covered = Coverage(0)
   covered.add_run(10, card([("PD", 1)]))

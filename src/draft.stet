@@ -29,6 +29,14 @@ fn Draft.due(self) -> Tally {
   due
 }
 
+// Whether the owner gets no invoice. Lines at different rates can cancel in cents and not in
+// sack-days. With one rate card those are still invoiced, since an owner's invoices then have to
+// add up to their statement in both.
+pub fn Draft.is_passed_over(self, has_one_card: Bool) -> Bool {
+  due = @due()
+  due.amount == 0 and (due.sack_days == 0 or not has_one_card)
+}
+
 // `title` is "Draft", or "Invoice" and a number.
 pub fn Draft.printed(self, title: Str) -> Text {
   var rows = @items.map(item => item.row())

@@ -135,5 +135,10 @@ pub fn prepare(
 
   corrections = charges.corrections(due_lines(billed, kept.coverage), invoiced)
   items = corrections.map(line => Item { line }) + new_items(billed)
-  Prepared { drafts: by_owner(items, through), stopped: billed.stopped }
+
+  // Lines that are passed over never enter the book, so a later run finds them as corrections.
+  has_one_card = kept.coverage.has_one_card()
+  var drafts = by_owner(items, through)
+  drafts.retain(unnumbered => not unnumbered.is_passed_over(has_one_card))
+  Prepared { drafts, stopped: billed.stopped }
 }

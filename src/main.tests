@@ -716,10 +716,13 @@ test "a stopped lot's division stands, even if its row is gone" with scenarios {
       expect outcome.exit_code == 1 and outcome.stdout == nothing.stdout
     }
 
-    expect brief(invoice_through("2026-09-30", two_lots).stdout)[1..] == [
+    expect invoice_through("2026-09-30", two_lots) == nothing
+    expect brief(invoice_through("2026-10-01", two_lots).stdout)[1..] == [
       "A1 2026-09-09 2026-09-30 -4 -88 1.00 -88.00 correction",
       "K1 2026-09-09 2026-09-30 4 88 1.00 88.00 correction",
-      "Due 0 0.00",
+      "K1 2026-10-01 2026-10-01 10 10 1.50 15.00 before auction",
+      "K2 2026-10-01 2026-10-01 10 10 1.50 15.00 before auction",
+      "Due 20 30.00",
     ]
   })
 }
@@ -733,10 +736,12 @@ test "a division that's moved to another lot is stopped with that one" with scen
 
     both_stopped = two_lots + stopping("K1") + stopping("K2")
     expect invoice_through("2026-09-30", both_stopped).stdout == nothing.stdout
-    expect brief(invoice_through("2026-09-30", two_lots + stopping("K1")).stdout)[1..] == [
+    expect invoice_through("2026-09-30", two_lots + stopping("K1")).stdout == nothing.stdout
+    expect brief(invoice_through("2026-10-01", two_lots + stopping("K1")).stdout)[1..] == [
       "A1 2026-09-09 2026-09-30 -4 -88 1.00 -88.00 correction",
       "K2 2026-09-09 2026-09-30 4 88 1.00 88.00 correction",
-      "Due 0 0.00",
+      "K2 2026-10-01 2026-10-01 10 10 1.50 15.00 before auction",
+      "Due 10 15.00",
     ]
   })
 }
@@ -791,6 +796,93 @@ test "a card that drops one of two like grades doesn't reprice the other's old d
     expect run_command(first_run).exit_code == 0
     next_card([("Pd", 1)])
     expect invoice_through("2026-09-30", two_lots) == nothing
+  })
+}
+
+const mended = september.replace("K101", "K110")
+
+const credit_invoice = """
+  Invoice 4 for Murang'a Tea, through 2026-09-30, in KES
+  Lot  From        Through     Sacks  Sack-days  Rate  Amount  Basis
+  M7   2026-09-28  2026-09-30     -5        -15  1.00  -15.00  correction
+  Due                                       -15        -15.00
+
+  """
+
+const mended_invoice = """
+  Invoice 5 for Pwani Exports, through 2026-10-01, in KES
+  Lot   From        Through     Sacks  Sack-days  Rate   Amount  Basis
+  K101  2026-09-19  2026-09-30    -40       -480  1.20  -576.00  correction
+  K110  2026-09-19  2026-09-30     40        480  1.20   576.00  correction
+  K110  2026-10-01  2026-10-01     40         40  1.80    72.00  bought at auction
+  Due                                         40          72.00
+
+  """
+
+const caught_up_invoice = """
+  Invoice 6 for Murang'a Tea, through 2026-10-31, in KES
+  Lot  From        Through     Sacks  Sack-days  Rate  Amount  Basis
+  M7   2026-09-29  2026-09-30     -5        -10  1.00  -10.00  correction
+  M7   2026-10-01  2026-10-01     10         10  1.00   10.00  correction
+  M7   2026-10-02  2026-10-04     10         30  1.00   30.00  before auction
+  Due                                        30         30.00
+
+  """
+
+const free_statement = """
+  Rent from 2026-09-01 through 2026-09-03, in KES
+  
+  Statement for Kericho Hills
+  Lot   From        Through     Sacks  Sack-days  Rate  Amount  Basis
+  K110  2026-09-01  2026-09-03     40        120  free    0.00  before auction
+  Free                                       120          0.00
+  Due                                          0          0.00
+
+  """
+
+test "an owner with nothing due is passed over, and their lines come with their next invoice"
+    with scenarios {
+  late = "{mended}2026-09-28,collect,M7,5,Murang'a Tea,,\n"
+  later = "{late}2026-09-29,collect,M7,5,Murang'a Tea,,\n"
+  emptied =
+    later + "2026-10-02,collect,K110,40,Pwani Exports,,\n2026-10-05,collect,M7,10,Murang'a Tea,,\n"
+  after_september(() => {
+    expect invoice_through("2026-09-30 --draft", mended) == nothing
+    expect invoice_through("2026-09-30", mended) == nothing
+    expect invoice_through("2026-09-30", late) == CommandResult { stdout: credit_invoice }
+
+    // Murang'a Tea's correction cancels the new day's rent.
+    expect invoice_through("2026-10-01 --draft", later)
+      == CommandResult { stdout: mended_invoice.replace("Invoice 5", "Draft") }
+    expect invoice_through("2026-10-01", later) == CommandResult { stdout: mended_invoice }
+    expect invoice_through("2026-10-31", emptied) == CommandResult { stdout: caught_up_invoice }
+    expect run_command("reprint book 5") == CommandResult { stdout: mended_invoice }
+    expect run_command("statements ledger.csv --through 2026-09-03")
+      == CommandResult { stdout: free_statement }
+  })
+}
+
+// This costs as much in September as the 20 sacks at 1.00 that it replaces.
+const regraded = september.replace("20,Murang'a Tea,,PD", "25,Murang'a Tea,,FNGS")
+
+test "0.00 is still invoiced if the sack-days wouldn't add up to the statement without it"
+    with scenarios {
+  other_lot = each("", "2026-09-01,receive,K1,10,Nandi,,PD\n{stopping("K1")}")
+  after_september(() => {
+    expect brief(invoice_through("2026-09-30", regraded + other_lot).stdout) == [
+      "Invoice 4 for Murang'a Tea, through 2026-09-30",
+      "M7 2026-09-17 2026-09-30 25 350 0.80 280.00 correction",
+      "M7 2026-09-17 2026-09-30 -20 -280 1.00 -280.00 correction",
+      "Due 70 0.00",
+    ]
+  })
+}
+
+test "with a second rate card, 0.00 is passed over whatever its sack-days" with scenarios {
+  options = each("", " --draft")
+  after_september(() => {
+    next_card([("BP1", 5), ("FNGS", 9)])
+    expect invoice_through("2026-09-30{options}", regraded) == nothing
   })
 }
 
@@ -852,9 +944,9 @@ test "generated runs give the model's invoices, which add up to a statement" (
 
       var wanted = List<Text>(), number = issued.size
       for party in Party.all {
-        lines = corrections[party] + section_for(party, new_days)
+        corrected = corrections.get(party) else continue
+        lines = corrected + section_for(party, new_days)
           .filter(line => line.starts_with("K") and not line.contains(" free "))
-        if lines.is_empty() { continue }
         number += 1
         title: Text = if turn.is_draft { "Draft" } else { "Invoice {number}" }
         wanted.push("{title} for {party.name}, through {model.date(turn.through)}")

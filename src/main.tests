@@ -886,6 +886,83 @@ test "with a second rate card, 0.00 is passed over whatever its sack-days" with 
   })
 }
 
+test "a cent is invoiced, and so is a cent's credit" with scenarios {
+  one_sack = "date,event,lot,sacks,owner,to,grade\n2026-09-23,receive,K1,1,Nandi,,PD\n"
+  with_only(one_sack, () => {
+    next_card([("PD", 0.01)])
+    expect brief(run_command(first_run).stdout).last() == "Due 1 0.01"
+    collected = "{one_sack}2026-09-30,collect,K1,1,Nandi,,"
+    expect brief(invoice_through("2026-09-30", collected).stdout).last() == "Due -1 -0.01"
+  })
+}
+
+test "days are covered, and keep their rate card, when everyone is passed over" with scenarios {
+  one_lot = two_lots.lines()[..2].join("\n")
+  halved = "{one_lot}\n2026-09-29,collect,K1,5,Nandi,,"
+  with_only(one_lot, () => {
+    expect run_command(first_run).exit_code == 0
+    next_card([("PD", 2)])
+    expect invoice_through("2026-10-01", halved) == nothing
+    expect invoice_through("2026-09-30", halved)
+      == refused("book covers 2026-10-01, so --through can't be before that")
+    expect brief(invoice_through("2026-10-02", halved).stdout) == [
+      "Invoice 2 for Nandi, through 2026-10-02",
+      "K1 2026-09-29 2026-09-30 -5 -10 1.00 -10.00 correction",
+      "K1 2026-10-01 2026-10-01 5 5 2.00 10.00 correction",
+      "K1 2026-10-02 2026-10-02 5 5 1.50 7.50 before auction",
+      "Due 0 7.50",
+    ]
+  })
+}
+
+test "a mend that was passed over and then undone is never shown" with scenarios {
+  after_september(() => {
+    expect invoice_through("2026-09-30", mended) == nothing
+    expect brief(invoice_through("2026-10-01", september).stdout)[3..] == [
+      "Invoice 5 for Pwani Exports, through 2026-10-01",
+      "K101 2026-10-01 2026-10-01 40 40 1.80 72.00 bought at auction",
+      "Due 40 72.00",
+    ]
+  })
+}
+
+test "a division stands with its lot's mended number, but the old number is credited"
+    with scenarios {
+  renumbered = two_lots.replace("K1", "K3")
+  with_only(two_lots + dividing("K1"), () => {
+    expect run_command(first_run).exit_code == 0
+    expect invoice_through("2026-09-30", renumbered + dividing("K3")) == nothing
+    outcome = invoice_through("2026-09-30", renumbered + stopping("K3"))
+    expect outcome.exit_code == 1
+    expect brief(outcome.stdout)[1..] == [
+      "K1 2026-09-08 2026-09-08 -10 -10 1.00 -10.00 correction",
+      "K1 2026-09-09 2026-09-30 -6 -132 1.00 -132.00 correction",
+      "Due -142 -142.00",
+    ]
+  })
+}
+
+// A release that still issued invoices for 0.00 wrote this, from `september` and then `mended`.
+const zero_due_book: [u8] = embed "../test/zero_due.book"
+
+test "an older book's invoices for 0.00 still reprint, and count as invoiced" with scenarios {
+  with_only(mended, () => {
+    write_file("book", zero_due_book)
+    expect brief(invoice_through("2026-10-01", mended).stdout)[3..] == [
+      "Invoice 7 for Pwani Exports, through 2026-10-01",
+      "K110 2026-10-01 2026-10-01 40 40 1.80 72.00 bought at auction",
+      "Due 40 72.00",
+    ]
+
+    expect brief(run_command("reprint book 5").stdout) == [
+      "Invoice 5 for Pwani Exports, through 2026-09-30",
+      "K101 2026-09-19 2026-09-30 -40 -480 1.20 -576.00 correction",
+      "K110 2026-09-19 2026-09-30 40 480 1.20 576.00 correction",
+      "Due 0 0.00",
+    ]
+  })
+}
+
 // Runs a command on a turn's ledger, with its rate card.
 fn Turn.run(self, command: Str, options: Str) -> CommandResult {
   csv = @walked(0, @through, @card).csv

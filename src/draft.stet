@@ -16,11 +16,12 @@ fn Item.row(self) -> List<Text> {
   layout.line_row(charge.lot, @line.span, @line.sacks, charge.rate.text(), @line.total(), basis)
 }
 
+// What a draft's lines come to, with no limit on its size.
+pub spec fn Draft.cost(self, unit: Unit) -> Int { @items.sum(item => item.line.cost(unit)) }
+
 fn Draft.due(self) -> Tally {
   claim if succeeds {
-    every unit: Unit {
-      result.counted_in(unit) == @items.sum(item => item.line.cost(unit))
-    }
+    every unit: Unit { result.counted_in(unit) == @cost(unit) }
   }
 
   var due = Tally {}
@@ -33,6 +34,10 @@ fn Draft.due(self) -> Tally {
 // sack-days. With one rate card those are still invoiced, since an owner's invoices then have to
 // add up to their statement in both.
 pub fn Draft.is_passed_over(self, has_one_card: Bool) -> Bool {
+  claim if succeeds {
+    result == (@cost(:cents) == 0 and (@cost(:sack_days) == 0 or not has_one_card))
+  }
+
   due = @due()
   due.amount == 0 and (due.sack_days == 0 or not has_one_card)
 }

@@ -10,6 +10,7 @@ import ./ledger { Ledger }
 import ./lot { Lot }
 import ./names { Names }
 import ./rent
+import ./tally { Unit }
 import ./tariff { Tariff }
 
 pub data Prepared { drafts: List<Draft>, stopped: List<Stopped> }
@@ -110,6 +111,30 @@ fn by_owner(items: [Item], through: time.Date) -> List<Draft> {
   drafts
 }
 
+// Lines that are passed over never enter the book, so a later run finds them as corrections.
+fn to_issue(take drafts: List<Draft>, has_one_card: Bool) -> List<Draft> {
+  // The drafts that aren't passed over stay as they were, and in order.
+  claim if succeeds {
+    result == (old drafts).filter(unnumbered => {
+      unnumbered.cost(:cents) != 0 or (has_one_card and unnumbered.cost(:sack_days) != 0)
+    })
+  }
+
+  // No rent or credit is held back. With one rate card, no sack-day is either.
+  claim if succeeds {
+    every unnumbered in old drafts, unit: Unit {
+      if has_one_card or unit == :cents { result.has(unnumbered) or unnumbered.cost(unit) == 0 }
+    }
+  }
+
+  var wanted = List<Draft>()
+  for unnumbered in take drafts {
+    if not unnumbered.is_passed_over(has_one_card) { wanted.push(unnumbered) }
+  }
+
+  wanted
+}
+
 // Records in the book that its days are covered up to `through`, but issues nothing.
 pub fn prepare(
   edit kept: Book,
@@ -135,10 +160,6 @@ pub fn prepare(
 
   corrections = charges.corrections(due_lines(billed, kept.coverage), invoiced)
   items = corrections.map(line => Item { line }) + new_items(billed)
-
-  // Lines that are passed over never enter the book, so a later run finds them as corrections.
-  has_one_card = kept.coverage.has_one_card()
-  var drafts = by_owner(items, through)
-  drafts.retain(unnumbered => not unnumbered.is_passed_over(has_one_card))
+  drafts = to_issue(by_owner(items, through), kept.coverage.has_one_card())
   Prepared { drafts, stopped: billed.stopped }
 }

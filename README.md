@@ -40,7 +40,7 @@ The first month, start a book with `--from`. That fixes its first day, and earli
 Each month after that:
 
 1. Add the new rows to the same ledger, and mend any wrong ones where they stand.
-2. Read a draft, which changes nothing. Check its date: once a day is covered, an earlier `--through` is refused.
+2. Read a draft, which changes nothing. Check its date: once a day is covered, an earlier `--through` is refused, and the only way back is a copy of the book.
 
        tmp/main invoice examples/ledger.csv --book rent.book --through 2026-10-31 --draft
 
@@ -49,9 +49,13 @@ Each month after that:
 
 **Never remove old rows from the ledger,** even for tea that left long ago, and never start a fresh ledger for the same book. A lot that's gone from the ledger is credited in full. Keep old grades on the rate card too, since a row with an unknown grade is refused.
 
-Each owner with a line gets one invoice. Its corrections come first: for every day covered before, they're what the ledger now makes chargeable, less what was invoiced. The new days follow, as `statements` charges them. `Due` may be zero or negative. With no lines for anyone it prints `Nothing to invoice.`, and the days still count as covered.
+Each owner with something due, or with a credit, gets one invoice. Its corrections come first: for every day covered before, they're what the ledger now makes chargeable, less what was invoiced. The new days follow, as `statements` charges them. If there are no invoices it prints `Nothing to invoice.` The days count as covered either way, and keep that run's rate card.
 
-While a lot is stopped, nothing is charged or credited for it or its divisions. Standard error says so, and the invoices don't.
+An owner whose `Due` would be exactly 0.00 is passed over, in a draft too. That happens when a lot number is mended, a division is entered late, or a correction cancels the new days' rent. Nothing is printed for them, and the next owner takes the number. Their lines don't count as invoiced, so they come as corrections with that owner's next invoice, worked out from the ledger as it is then. An invoice for 0.00 that's already in the book still reprints.
+
+There's one exception. Lines at different rates can cancel in shillings but not in sack-days, as when 10 sacks at 1.20 are mended to 12 at 1.00. If the book has only ever had one rate card, that invoice for 0.00 is still issued, so that the owner's invoices add up to their statement in sack-days too.
+
+While a lot is stopped, nothing is charged or credited for it or its divisions. Standard error says so, and the invoices don't. But if its number was mended and that hasn't been invoiced yet, the old number is credited, as gone from the ledger.
 
 A day keeps the rates, free days and grace of the run that first covered it, even for a lot that's entered late. So invoice the days at the old rates before you change them. A grade that wasn't on a day's card takes the first later run's card that has it.
 
@@ -117,7 +121,8 @@ Proved, about the book:
 - Invoices are numbered from 1, with none skipped or used twice. The book that a run saves begins with every invoice of the one that it opened, unchanged, and the copy for a number is the text that was issued under it.
 - Once a day has rates, free days and grace for a grade, no later rate card changes them, and those are the ones that are looked up for it. That the corrections are then worked out from them is only tested.
 - For each owner, lot, day and rate, what was invoiced plus the corrections is what's now chargeable. Gathering those two sides from the book and the ledger is only tested.
-- When a run's lines are grouped into drafts, each goes on its owner's, once, and on nobody else's. `Due` is the exact sum of a draft's lines. That every draft is then issued and printed is only tested.
+- When a run's lines are grouped into drafts, each goes on its owner's, once, and on nobody else's. `Due` is the exact sum of a draft's lines.
+- A draft is passed over exactly when its lines come to 0.00 and, with one rate card, to no sack-days. The others are kept as they were, in order. Telling whether the book has had one rate card is only tested, as is that just the kept drafts are then issued and printed.
 - Invoices are printed only after the book has been saved. A draft writes no file, and nor does any other command.
 
 Checked on every comparison: for each owner and lot, the old bill plus the listed differences is the new bill, in sack-days and in cents. Where the reason is that tea is aged from arrival, the old rate is the one for the time since the first sale. If either check fails, nothing is printed.
@@ -132,8 +137,9 @@ Only tested:
 - The basis given for each line, and the dates, rates and reason given for each difference. That the differences always add up, so that the checks pass.
 - Who counts as a producer, which owners go in each row of the summary, the total of free days, the notices of stopped lots, and all printing.
 - That an owner's invoices add up to their statement, that a stopped lot's invoices stand, matching names and grades between the book and the ledger, and the order and merging of corrections.
+- That lines which were passed over come with the owner's next invoice, and that `--draft` shows the invoices that the same run would issue.
 - Writing and reading the book's file, refusing a damaged one, and the other refusals. That a kill, a power cut or a failing disk leaves the old book or the new, and that two runs at once don't both use a number.
 
 For these, generated ledgers go through a model, src/model.tests, that walks the warehouse one sack and one day at a time. They have up to four lots that share owners, with three grades, shuffled rows, mistakes, and periods that begin or end among the rows. Both printed reports are read back and compared with the model, sack-day by sack-day. A ledger of 50,000 lots and 350,000 rows takes about 4 seconds and 400 MB to compare. Time grows faster with the rows of a single lot: one that's sold and collected in 20,000 parts takes about as long.
 
-A second model, src/book_model.tests, follows five runs of `invoice` a day at a time, while rows arrive late, lots are stopped, mended, regraded and removed, and the rate card changes. With those 50,000 lots, a year's book is about 60 MB, and a run takes about 3 seconds and 550 MB. Both grow with the book, since every run reads all of it.
+A second model, src/book_model.tests, follows five runs of `invoice` a day at a time, while rows arrive late, lots are stopped, mended, regraded and removed, owners are passed over, and the rate card changes. With those 50,000 lots, a year's book is about 60 MB, and a run takes about 3 seconds and 550 MB. Both grow with the book, since every run reads all of it.

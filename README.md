@@ -99,31 +99,34 @@ Proved, about stock:
 - Each row is given to exactly one received lot, and each lot's rows are in date order.
 - Selling, dividing and collecting never make or lose a sack. Each takes exactly its sacks from the owner's stock, gives them to the buyer or the new lot if there is one, and changes nobody else's.
 - A lot is stopped if one of its rows is dated before it arrived, or takes more than the earlier rows left that owner. Every other lot is billed, once, whatever lots are beside it.
-- The sacks' histories have the ledger's dates: on every day since the tea arrived, they give each owner the stock that the rows up to that day add up to.
+- On every day since the tea arrived, each owner is taken to hold the stock that the rows up to that day add up to.
 
 Proved, about the period of `statements` and `compare`:
 - It ends on the date given as `--through`, whatever the ledger says.
 - It begins on the date given as `--from`. Without one, no billed lot arrived before it begins.
 
-Proved, about a lot's bill, after its lines are merged:
+Proved, about a lot's bill for a period:
 - Each day of the period lists the sacks that have arrived less those that have been collected, each as free or charged to one party. No other day is listed.
 - A day's rate goes by the time since the tea arrived, whatever sales and divisions it has been through.
-- The producer pays for a sack until the grace period after its first sale ends, and from then on the owner that its history gives for that day.
+- The producer pays for a sack until the grace period after its first sale ends, and from then on whoever owns it that day.
 - A buyer never pays for more sacks than the ledger gives them that day, or than the producer had sold a whole grace period earlier. Once every sale by the producer so far is past its grace period, everyone pays for exactly the sacks that they own.
 
 Proved, about the reports' figures:
 - An owner's statement has each of their lines from every billed lot once, and nobody else's. What's due is the exact sum of those lines.
 - In the comparison, an owner's new bills as a producer and as a buyer come to that same sum. Their old bills come to what the old module answered for the same lots and period.
-- An owner's old bill plus their listed differences is their new bill, over all of their lots. This rests on the check below.
+- An owner's old bill plus their listed differences is their new bill, over all of their lots. This holds because it's checked on every comparison, as below.
 - A row of the summary is the sum of the owners that are put in it, and its change is the sum of their listed differences.
 
 Proved, about the book:
-- Invoices are numbered from 1, with none skipped or used twice. The book that a run saves begins with every invoice of the one that it opened, unchanged, and the copy for a number is the text that was issued under it.
-- Once a day has rates, free days and grace for a grade, no later rate card changes them, and those are the ones that are looked up for it. That the corrections are then worked out from them is only tested.
-- For each owner, lot, day and rate, what was invoiced plus the corrections is what's now chargeable. Gathering those two sides from the book and the ledger is only tested.
-- When a run's lines are grouped into drafts, each goes on its owner's, once, and on nobody else's. `Due` is the exact sum of a draft's lines.
-- A draft is passed over exactly when its lines come to 0.00 and, with one rate card, to no sack-days. The others are kept as they were, in order. Telling whether the book has had one rate card is only tested, as is that just the kept drafts are then issued and printed.
-- Invoices are printed only after the book has been saved. A draft writes no file, and nor does any other command.
+- Within one book, invoices are numbered from 1, with none skipped or used twice. An older copy of the book uses the later numbers again.
+- A run keeps every earlier invoice unchanged, and the copy for a number is the text that was issued under it.
+- Once a day has rates, free days and grace for a grade, no later rate card changes them. That it gets them from the right run's card, and that corrections use them, is only tested.
+- For each owner, lot, day and rate, the correction is what's now chargeable less what was invoiced. Finding those two amounts is only tested.
+- Each of a run's lines goes to its own owner, once, and to nobody else. `Due` is the exact sum of an owner's lines.
+- An owner is passed over exactly when their lines come to 0.00. If the book has had only one rate card, they must come to 0 sack-days too. Everyone else's lines and order stay as they were. Telling whether the book has had one card is only tested.
+- `invoice` saves the book before it prints any invoice. No other command writes a file, and nor does `--draft`.
+
+It isn't proved that invoices charge each sack-day just once, or that a stopped lot leaves the other lots' invoices alone. Both are only tested, and both fail in one known case: if a lot's number is mended, and a different lot with the old number is stopped before the mend is invoiced, the mended lot is charged twice until the other is put right. See [REVIEWS.md](REVIEWS.md).
 
 Checked on every comparison: for each owner and lot, the old bill plus the listed differences is the new bill, in sack-days and in cents. Where the reason is that tea is aged from arrival, the old rate is the one for the time since the first sale. If either check fails, nothing is printed.
 
@@ -136,10 +139,12 @@ Only tested:
 - That a good ledger isn't refused, and that totals are called too large only when they are.
 - The basis given for each line, and the dates, rates and reason given for each difference. That the differences always add up, so that the checks pass.
 - Who counts as a producer, which owners go in each row of the summary, the total of free days, the notices of stopped lots, and all printing.
+- That an invoice's new days end on `--through`, and are charged as `statements` charges them.
+- That each owner who isn't passed over gets an invoice, and that the saved book has the invoices that were printed.
 - That an owner's invoices add up to their statement, that a stopped lot's invoices stand, matching names and grades between the book and the ledger, and the order and merging of corrections.
 - That lines which were passed over come with the owner's next invoice, and that `--draft` shows the invoices that the same run would issue.
 - Writing and reading the book's file, refusing a damaged one, and the other refusals. That a kill, a power cut or a failing disk leaves the old book or the new, and that two runs at once don't both use a number.
 
-For these, generated ledgers go through a model, src/model.tests, that walks the warehouse one sack and one day at a time. They have up to four lots that share owners, with three grades, shuffled rows, mistakes, and periods that begin or end among the rows. Both printed reports are read back and compared with the model, sack-day by sack-day. A ledger of 50,000 lots and 350,000 rows takes about 4 seconds and 400 MB to compare. Time grows faster with the rows of a single lot: one that's sold and collected in 20,000 parts takes about as long.
+For these, generated ledgers go through a model, src/model.tests, that walks the warehouse one sack and one day at a time. They have up to four lots that share owners, with three grades, shuffled rows, mistakes, and periods that begin or end among the rows. Both printed reports are read back and compared with the model, sack-day by sack-day. A ledger of 50,000 lots and 350,000 rows takes about 4 seconds and 400 MB to compare. Time grows faster with the rows of a single lot: one that's sold and collected in 20,000 parts takes three or four times as long.
 
 A second model, src/book_model.tests, follows five runs of `invoice` a day at a time, while rows arrive late, lots are stopped, mended, regraded and removed, owners are passed over, and the rate card changes. With those 50,000 lots, a year's book is about 60 MB, and a run takes about 3 seconds and 550 MB. Both grow with the book, since every run reads all of it.

@@ -45,3 +45,36 @@ Each of these was seen. All but the last two are named in README.md or NOTES.md.
 - **A mistyped date in the ledger is believed.** A collection typed as 2062 leaves its sacks being charged. Five sacks received in 0026 owe 14,609,313.00, with exit code 0.
 - **Ditto marks can still swallow a row that's a comma short.** With a `note` column, `2026-09-01,receive,K1,10,Farm,,BP1,"` and then `2026-09-10,collect,K1,5,Farm,,"` lose the collection. September comes to 276.00 and not 150.00, with exit code 0.
 - **A hard link to the book becomes a second book** at the next run, and both then issued an Invoice 5. Symbolic links are safe.
+
+## 2027-01-08, a second review, at e176af7
+
+### What was tried
+The code is unchanged since the review above, so this one looked elsewhere.
+- 750 generated ledgers beside a new sack-by-sack model of `compare`, over a leap day, on three rate cards. One had no free days or grace, and one had falling rates and free days that outlast the first rate. Each owner's old and new bills agreed, as did the lot, days, sacks, rates and reason of every difference.
+- 150 books of seven runs, in which lots and divisions swap numbers, names change case and lots are stopped. After every run with no stop, the invoices added up to the statements.
+- Sixteen edits of legacy/godown.py, most of them slips. A rebuild after an edit that keeps the file's size and time, a missing or older main.foreign, another godown.py in the working folder, and Python killed during `compare`.
+- Repeated rows and headers, a spreadsheet's quoting, accents, a million blank rows, 16,384 columns, slips in the options, and the ledger given as the book.
+- 100,000 owners with a lot each, over 24 runs that alternate two rate cards. The last run took 9 s, the book reached 800 MB, and memory peaked at 4.4 GB.
+
+### Bugs
+No new ones. The two above are still open.
+
+### For the owner to decide
+Each of these was seen. The first three follow from the rules as they're written.
+- **A division that's moved to another lot is charged twice while that lot is stopped.** Invoice these rows from 2026-09-01 through 2026-09-30, which charges all 20 sacks 552.00:
+
+      2026-09-01,receive,K1,10,Farm,,BP1
+      2026-09-01,receive,K2,10,Farm,,BP1
+      2026-09-10,divide,K1,4,Farm,D1,
+
+  Mend the division's `K1` to `K2`, add `2026-10-05,collect,K2,10,Farm,,`, which stops K2, and run the same `--through` again. Invoice 2 charges 100.80 more for K1, so Farm pays for 24 sacks until K2 is put right. Standard error names the stop, but not the double charge. Unlike bug 1, no number is reused, and rules 6 and 13 ask for just this, though rule 1 forbids it. Which should give way? It's a second case of charging twice, where README.md knows of one.
+- **A credit that was passed over can be held while the rent that it canceled is charged.** Invoice K1 for September, with 10 sacks of BP1 received on the 1st and collected on the 30th. Mend that to the 20th, and add a like lot K2 from October 1 to 18. October's credit and rent cancel, so nothing is issued. If K1 is stopped in November, the owner is invoiced 120.00 for K2, and the credit of 120.00 waits.
+- **A mistyped rate is final.** With `"12.0"` for `"1.20"`, ten sacks were invoiced 2,760.00 for September. After mending and rebuilding, their statement says 276.00, but `invoice` prints `Nothing to invoice.`, by rule 12. The monthly routine says to check a draft's date, but not its rates. An edit with no rebuild also leaves the old rates in use, with no warning.
+- **A collection that's entered twice is believed if the stock allows it.** Two copies of `2026-09-10,collect,K1,5,Farm,,` on ten sacks give 24.00 for September and not 150.00, with exit code 0.
+- **A ditto mark under `owner` becomes an owner.** A spreadsheet saves it as `""""`. Two such receipts, under different producers' rows, went on one `Statement for "`, with exit code 0.
+- **A book accepts a ledger that has none of its lots.** Given the wrong file, it credits everything and charges the other file's lots, with exit code 0. Those invoices can't be withdrawn.
+- Smaller things:
+  - Given `--through` twice, `invoice` uses the last with no warning.
+  - A no-break space in a collection's `to` refuses the ledger, though the cell looks empty.
+  - Ditto marks in a note also swallow a whole row if the line between them ends in a lone CR.
+  - A rate of `"1e30"` panics, with exit code 101 and not 3. No real card has one, so it isn't counted as a bug.

@@ -1,8 +1,7 @@
 # Notes
 
 ## Open questions
-- Should an owner be passed over when `Due` is 0.00 but its sack-days aren't 0, as when 10 sacks at 1.20 are mended to 12 at 1.00? The ticket says that 0.00 gets no invoice, but then their invoices wouldn't add up to their statement in sack-days, and the ticket doesn't lift rule 10. For now that invoice is still issued, in a book that has had only one rate card. If rule 10 need only hold in cents, the exception can go.
-- If a mended lot number is passed over and the lot is then stopped, should the credit for the old number wait too? Nothing links the two numbers, so for now the old one is credited in full, as gone from the ledger, and the new one is charged once it's put right.
+None.
 
 ## Rules that must always hold
 1. Each day that a sack spends in the warehouse is either free or charged to exactly one party.
@@ -46,7 +45,8 @@
 - A correction is the sacks now chargeable to an owner for a lot, day and rate, less those invoiced so far. Consecutive days with the same lot, rate and difference make one line, even across runs. They're sorted by lot, first day and rate.
 - A lot number that's in the ledger is stopped or not as the ledger now has it. One that's gone goes with the received lot that it was last billed with, even in a run that passed over its owners. So a division whose rows are removed while its lot is stopped stands until the lot is put right.
 - An owner whose `Due` would be exactly 0.00 is passed over: they get no invoice or draft, and their lines don't count as invoiced. The days are covered all the same, on that run's rate card.
-- The one exception keeps rule 10: if every run so far, this one included, has had the same rate card, the sack-days have to come to 0 as well. A stopped lot makes no difference to that, by rule 6.
+- The one exception keeps rule 10: if every run so far, this one included, has had the same rate card, the sack-days have to come to 0 as well. So when 10 sacks at 1.20 are mended to 12 at 1.00, an invoice for 0.00 is issued. A stopped lot makes no difference to that, by rule 6.
+- Nothing links a mended lot number to the old one. If the mend is passed over and the lot is then stopped, the old number is credited in full, as gone from the ledger, and the new one is charged once it's put right.
 - There's no way back from a mistyped `--through`, other than a copy of the book.
 - Names and lot numbers match between the book and the ledger as they do within a ledger. An invoice has the ledger's spelling, even from a stopped lot's rows, or else the one last invoiced to anyone.
 - For a grade that's missing from a day's rate card, the card of the first later run that has it is used. A run counts even if it covered no days and issued nothing. A draft doesn't.

@@ -942,6 +942,62 @@ test "a division stands with its lot's mended number, but the old number is cred
   })
 }
 
+const misnumbered = """
+  date,event,lot,sacks,owner,to,grade
+  2026-09-01,receive,K110,10,Farm,,BP1
+  2026-09-01,receive,K1,10,Nandi,,BP1
+  2026-09-01,receive,K2,10,Nandi,,BP1
+  2026-09-10,divide,K1,4,Nandi,D1,
+  2026-09-30,collect,K110,10,Farm,,
+
+  """
+
+const misnumbered_invoices = """
+  Invoice 1 for Farm, through 2026-09-30, in KES
+  Lot   From        Through     Sacks  Sack-days  Rate  Amount  Basis
+  K110  2026-09-08  2026-09-29     10        220  1.20  264.00  before auction
+  Due                                        220        264.00
+
+  Invoice 2 for Nandi, through 2026-09-30, in KES
+  Lot  From        Through     Sacks  Sack-days  Rate  Amount  Basis
+  K1   2026-09-08  2026-09-09     10         20  1.20   24.00  before auction
+  K1   2026-09-10  2026-09-30      6        126  1.20  151.20  before auction
+  D1   2026-09-10  2026-09-30      4         84  1.20  100.80  before auction
+  K2   2026-09-08  2026-09-30     10        230  1.20  276.00  before auction
+  Due                                       460        552.00
+
+  """
+
+const numbers_mended = misnumbered.replace("K110", "K101").replace("divide,K1", "divide,K2")
+
+// Runs a scene on a machine whose book has the invoices for the misnumbered ledger.
+fn after_misnumbering(scene: fn()) {
+  with_only(misnumbered, () => {
+    expect run_command(first_run) == CommandResult { stdout: misnumbered_invoices }
+    scene()
+  })
+}
+
+fn others_lot(collected: Int) -> Text {
+  "2026-10-01,receive,K110,5,Other,,PD\n2026-10-10,collect,K110,{collected},Other,,\n"
+}
+
+test "someone else's stopped lot doesn't hold what was invoiced under its number" with scenarios {
+  is_mended_first = each(true, false)
+  after_misnumbering(() => {
+    if is_mended_first {
+      expect invoice_through("2026-09-30", numbers_mended) == nothing
+    }
+
+    expect invoice_through("2026-09-30", numbers_mended + others_lot(6)) == CommandResult {
+      ..nothing,
+      exit_code: 1,
+      stderr: "tea-rent: Lot K110 isn't billed: on line 8, "
+        + "Other collects 6 sacks of K110, but holds 5 on 2026-10-10.\n",
+    }
+  })
+}
+
 // A release that still issued invoices for 0.00 wrote this, from `september` and then `mended`.
 const zero_due_book: [u8] = embed "../test/zero_due.book"
 

@@ -112,7 +112,7 @@ pub fn ModelBook.run(edit self, turn: Turn) -> Map<Party, List<Text>> {
   var differences = Map<Cell, Int>()
   for run in 0..@runs.size - 1 { add_sacks(edit differences, @chargeable(turn, run)) }
   for cell, sacks in @invoiced {
-    if not stopped.any(lot => cell.lot.starts_with(lot.number)) {
+    if not stopped.any(lot => cell.lot.starts_with(lot.number) and lot.owners.has(cell.payer)) {
       differences.get_or_insert(cell, 0) -= sacks
     }
   }

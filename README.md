@@ -55,7 +55,11 @@ An owner whose `Due` would be exactly 0.00 is passed over, in a draft too. That 
 
 There's one exception. Lines at different rates can cancel in shillings but not in sack-days, as when 10 sacks at 1.20 are mended to 12 at 1.00. If the book has only ever had one rate card, that invoice for 0.00 is still issued, so that the owner's invoices add up to their statement in sack-days too.
 
-While a lot is stopped, nothing is charged or credited for it or its divisions. Standard error says so, and the invoices don't. But if its number was mended and that hasn't been invoiced yet, the old number is credited, as gone from the ledger.
+While a lot is stopped, nothing is charged for it or its divisions. Standard error says so, and the invoices don't. What was invoiced for it stands, but only for the owners that its rows name, buyers and its divisions' rows included. Anyone else is invoiced as if that lot weren't in the ledger, even if that credits them.
+
+The ledger can't say which lot an old number meant, so:
+- If a stopped lot's number was mended and that hasn't been invoiced yet, the old number is credited, as gone from the ledger.
+- If one lot's number was mended and a different lot with the old number is stopped, **an owner who's named in both lots can still be charged twice** until the stop is put right.
 
 A day keeps the rates, free days and grace of the run that first covered it, even for a lot that's entered late. So invoice the days at the old rates before you change them. A grade that wasn't on a day's card takes the first later run's card that has it.
 
@@ -126,7 +130,7 @@ Proved, about the book:
 - An owner is passed over exactly when their lines come to 0.00. If the book has had only one rate card, they must come to 0 sack-days too. Everyone else's lines and order stay as they were. Telling whether the book has had one card is only tested.
 - `invoice` saves the book before it prints any invoice. No other command writes a file, and nor does `--draft`.
 
-It isn't proved that invoices charge each sack-day just once, or that a stopped lot leaves the other lots' invoices alone. Both are only tested, and both fail in one known case: if a lot's number is mended, and a different lot with the old number is stopped before the mend is invoiced, the mended lot is charged twice until the other is put right. See [REVIEWS.md](REVIEWS.md).
+It isn't proved that invoices charge each sack-day just once, or that a stopped lot leaves the other lots' invoices alone. Both are only tested, and the monthly routine above says when an owner can be charged twice.
 
 Checked on every comparison: for each owner and lot, the old bill plus the listed differences is the new bill, in sack-days and in cents. Where the reason is that tea is aged from arrival, the old rate is the one for the time since the first sale. If either check fails, nothing is printed.
 

@@ -6,6 +6,7 @@ import ./charges { Charge, Line }
 import ./coverage { Coverage }
 import ./days { Span }
 import ./draft { Draft, Item }
+import ./holds { Holds }
 import ./ledger { Ledger }
 import ./lot { Lot }
 import ./names { Names }
@@ -18,11 +19,15 @@ pub data Prepared { drafts: List<Draft>, stopped: List<Stopped> }
 // A name keeps the spelling that it was first added with, so the ledger's go in first.
 data Spellings { owners: Names = Names.new(), numbers: Names = Names.new() }
 
-fn Spellings.new(lots: [Lot]) -> Spellings {
+fn Spellings.new(lots: [Lot], billed: Billing) -> Spellings {
   var spellings = Spellings {}
   for received in lots {
     for owner in received.owners() { _ = spellings.owners.add(owner) }
-    for number in received.numbers() { _ = spellings.numbers.add(number) }
+  }
+
+  // A stopped lot mustn't respell a number for an owner whom it doesn't name.
+  for bill in billed.bills {
+    for number in bill.lot.numbers() { _ = spellings.numbers.add(number) }
   }
 
   spellings
@@ -70,17 +75,6 @@ fn latest_origins(kept: Book, billed: Billing, edit numbers: Names) -> Map<Text,
   }
 
   origins
-}
-
-// Returns the numbers of the stopped lots and their divisions, even those whose rows are gone.
-fn numbers_on_hold(stops: [Stopped], origins: Map<Text, Text>) -> Set<Text> {
-  in_ledger = Set.of(stops.flat_map(stopped => stopped.lot.numbers()))
-  var on_hold = copy in_ledger
-  for number, origin in origins {
-    if in_ledger.has(origin) { _ = on_hold.add(number) }
-  }
-
-  on_hold
 }
 
 // These are the statements' charged lines, in the statements' order.
@@ -150,15 +144,12 @@ pub fn prepare(
   // This comes first, since a grade may be on no card but this run's.
   kept.cover(new_days.end, card)
 
-  var spellings = Spellings(entries.lots)
-  var invoiced = invoiced_lines(kept, edit spellings)
+  var spellings = Spellings(entries.lots, billed)
+  invoiced = invoiced_lines(kept, edit spellings)
   kept.set_origins(latest_origins(kept, billed, edit spellings.numbers))
+  held = Holds(billed, kept.origins, edit spellings.numbers)
 
-  // Nothing is due for a stopped lot, but that's no reason to credit it.
-  on_hold = numbers_on_hold(billed.stopped, kept.origins)
-  invoiced.retain(line => not on_hold.has(line.charge.lot))
-
-  corrections = charges.corrections(due_lines(billed, kept.coverage), invoiced)
+  corrections = charges.corrections(due_lines(billed, kept.coverage), held.to_correct(invoiced))
   items = corrections.map(line => Item { line }) + new_items(billed)
   drafts = to_issue(by_owner(items, through), kept.coverage.has_one_card())
   Prepared { drafts, stopped: billed.stopped }

@@ -998,6 +998,24 @@ test "someone else's stopped lot doesn't hold what was invoiced under its number
   })
 }
 
+test "a stopped lot stands for the buyer of a division only while its rows name them"
+    with scenarios {
+  sale = "2026-09-09,sell,A1,4,Nandi,Bob,\n"
+  with_only(two_lots + dividing("K1") + sale, () => {
+    expect run_command(first_run).exit_code == 0
+    expect invoice_through("2026-09-30", two_lots + dividing("K1") + sale + stopping("K1")).stdout
+      == nothing.stdout
+
+    outcome = invoice_through("2026-09-30", two_lots + each(dividing("K1"), "") + stopping("K1"))
+    expect outcome.exit_code == 1
+    expect brief(outcome.stdout) == [
+      "Invoice 3 for Bob, through 2026-09-30",
+      "A1 2026-09-23 2026-09-30 -4 -32 1.00 -32.00 correction",
+      "Due -32 -32.00",
+    ]
+  })
+}
+
 // A release that still issued invoices for 0.00 wrote this, from `september` and then `mended`.
 const zero_due_book: [u8] = embed "../test/zero_due.book"
 

@@ -1016,6 +1016,49 @@ test "a stopped lot stands for the buyer of a division only while its rows name 
   })
 }
 
+fn collecting_k2(sacks: Int) -> Text { "2026-10-05,collect,K2,{sacks},Nandi,,\n" }
+
+const moved_invoices = """
+  Invoice 3 for Nandi, through 2026-10-10, in KES
+  Lot  From        Through     Sacks  Sack-days  Rate   Amount  Basis
+  K1   2026-09-10  2026-09-30      4         84  1.20   100.80  correction
+  K2   2026-09-10  2026-09-30     -4        -84  1.20  -100.80  correction
+  K1   2026-10-01  2026-10-10     10        100  1.80   180.00  before auction
+  D1   2026-10-01  2026-10-10      4         40  1.80    72.00  before auction
+  K2   2026-10-01  2026-10-04      6         24  1.80    43.20  before auction
+  Due                                       164         295.20
+
+  Invoice 4 for Other, through 2026-10-10, in KES
+  Lot   From        Through     Sacks  Sack-days  Rate  Amount  Basis
+  K110  2026-10-08  2026-10-09      5         10  1.00   10.00  before auction
+  Due                                         10         10.00
+
+  """
+
+test "a division that's moved to a stopped lot isn't charged twice" with scenarios {
+  earlier_runs = each(0..=2)
+  moved = numbers_mended + others_lot(5)
+  stopped = CommandResult {
+    ..nothing,
+    exit_code: 1,
+    stderr: "tea-rent: Lot K2 isn't billed: on line 9, "
+      + "Nandi collects 10 sacks of K2, but holds 6 on 2026-10-05.\n",
+  }
+
+  after_misnumbering(() => {
+    for text in [copy numbers_mended, numbers_mended + others_lot(6)][..earlier_runs] {
+      expect invoice_through("2026-09-30", text).stdout == nothing.stdout
+    }
+
+    expect invoice_through("2026-09-30", moved + collecting_k2(10)) == stopped
+    expect invoice_through("2026-10-10", moved + collecting_k2(6))
+      == CommandResult { stdout: moved_invoices }
+
+    // Now that the move has been invoiced, the division stands with K2.
+    expect invoice_through("2026-10-10", moved + collecting_k2(10)) == stopped
+  })
+}
+
 // A release that still issued invoices for 0.00 wrote this, from `september` and then `mended`.
 const zero_due_book: [u8] = embed "../test/zero_due.book"
 

@@ -1,7 +1,7 @@
 // A model of the book, which counts the sacks invoiced for each owner, lot, rate and day. Like
 // model.tests, it calls none of the program's code.
 import random
-import ./model { Card, Date, Delivery, Grade, Model, Party, Season, Stored }
+import ./model { Card, Date, Delivery, Grade, Model, ModelLot, Party, Season, Stored }
 
 // One run of `invoice`. Its rate card lacks any `missing` grade.
 pub data Turn {
@@ -11,6 +11,7 @@ pub data Turn {
   missing: Grade?,
   is_draft: Bool,
   is_shouted: Bool,
+  shift: Size?,
 }
 
 // A ledger as it may be on some day: with rows that haven't come, mistakes and mended ones.
@@ -27,7 +28,7 @@ fn retyped(edit rng: random.Rng, take delivery: Delivery) -> Delivery {
 }
 
 // The first run starts the book, and the last has no mistakes.
-pub fn turns(seed: u32, first_day: Date, has_one_card: Bool) -> List<Turn> {
+pub fn turns(seed: u32, first_day: Date, has_one_card: Bool, is_renumbered: Bool) -> List<Turn> {
   var rng = random.new(seed), through: Int = first_day, card = Card {}
   truth = List.filled_by(4, _ => model.busy_delivery(edit rng))
   List.filled_by(5, position => {
@@ -44,17 +45,26 @@ pub fn turns(seed: u32, first_day: Date, has_one_card: Bool) -> List<Turn> {
     unused = Grade.all.filter(grade => not deliveries.any(delivery => delivery.grade == grade))
     missing: Grade? = if has_one_card { none } else { unused.first() }
     is_draft = 0 < position < 4 and rng.below(5) == 0
-    Turn { deliveries, through, card, missing, is_draft, is_shouted: rng.below(3) == 0 }
+    shift: Size? = if is_renumbered { max(rng.below(6) - 3, 0) } else { none }
+    Turn { deliveries, through, card, missing, is_draft, is_shouted: rng.below(3) == 0, shift }
   })
 }
 
 pub fn Turn.walked(self, from: Date, through: Date, card: Card) -> Model {
-  Model(Season { deliveries: @deliveries, shuffle: @through, from, through }, card)
+  Model(Season { deliveries: @deliveries, shuffle: @through, from, through }, card, @shift)
 }
 
 data Cell { payer: Party, lot: Text, cents: Int, day: Int }
 
-pub data ModelBook { first_day: Date, runs: List<Turn> = [], invoiced: Map<Cell, Int> = Map() }
+// Both of the last two give a number's received lot: as of the last run that billed it, and as of
+// the last such run that gave a party an invoice.
+pub data ModelBook {
+  first_day: Date,
+  runs: List<Turn> = [],
+  invoiced: Map<Cell, Int> = Map(),
+  billed_with: Map<Text, Text> = Map(),
+  invoiced_with: Map<(Party, Text), Text> = Map(),
+}
 
 pub fn ModelBook.next_day(self) -> Date {
   if @runs.last() is some(last) { last.through + 1 } else { @first_day }
@@ -105,16 +115,24 @@ fn ModelBook.passes_over(self, party: Party, added: Map<Cell, Int>) -> Bool {
   cards.size > 1 or own.sum(cell => added[cell]) == 0
 }
 
+// Whether a stop holds what was invoiced for a cell.
+fn ModelBook.stands(self, cell: Cell, sound: [ModelLot], stopped: [ModelLot]) -> Bool {
+  if sound.any(lot => lot.has_number(cell.lot)) { return false }
+  if sound.any(lot => lot.number == @invoiced_with.get((cell.payer, cell.lot))) { return false }
+  stopped
+    .filter(lot => lot.owners.has(cell.payer))
+    .any(lot => lot.has_number(cell.lot) or lot.has_number(@billed_with[cell.lot]))
+}
+
 // Takes a turn, and returns the corrections of each party who gets an invoice.
 pub fn ModelBook.run(edit self, turn: Turn) -> Map<Party, List<Text>> {
   @runs.push(turn)
-  stopped = turn.walked(@first_day, turn.through, turn.card).stopped_lots()
+  walked = turn.walked(@first_day, turn.through, turn.card)
+  (sound, stopped) = (walked.sound_lots(), walked.stopped_lots())
   var differences = Map<Cell, Int>()
   for run in 0..@runs.size - 1 { add_sacks(edit differences, @chargeable(turn, run)) }
   for cell, sacks in @invoiced {
-    if not stopped.any(lot => cell.lot.starts_with(lot.number) and lot.owners.has(cell.payer)) {
-      differences.get_or_insert(cell, 0) -= sacks
-    }
+    if not @stands(cell, sound, stopped) { differences.get_or_insert(cell, 0) -= sacks }
   }
 
   var added = copy differences
@@ -125,6 +143,13 @@ pub fn ModelBook.run(edit self, turn: Turn) -> Map<Party, List<Text>> {
   } else {
     for cell, sacks in added {
       if billed.has(cell.payer) { @invoiced.get_or_insert(cell, 0) += sacks }
+    }
+
+    for lot in sound {
+      for number in lot.parts + [lot.number] {
+        @billed_with[number] = lot.number
+        for party in billed { @invoiced_with[(party, number)] = lot.number }
+      }
     }
   }
 

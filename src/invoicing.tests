@@ -68,3 +68,32 @@ test "anyone whom a stopped lot's rows don't name is invoiced as if it weren't t
     for unnumbered in drafts { _ = kept.issue(unnumbered) }
   }
 }
+
+// Farm's lots keep their own numbers, but their divisions come, go and change places.
+fn farms_lots(edit rng: random.Rng) -> List<Sketch> {
+  var divisions: List<Text> = ["D0", "D1", "D2"]
+  rng.shuffle(edit divisions)
+  List.filled_by(3, at => Sketch {
+    number: "K{at}",
+    producer: "Farm",
+    division: sometimes(edit rng, divisions[at]),
+    buyer: none,
+    stopper: if rng.below(4) == 0 { "Farm" } else { none },
+  })
+}
+
+test "however divisions move and lots stop, nobody pays for more sacks than they had" (seed: u32) {
+  var rng = random.new(seed), kept = Book(0), through = 30
+  for _ in 0..8 {
+    through += rng.below(3) / 2
+    for unnumbered in drafts_for(edit kept, farms_lots(edit rng), through) {
+      _ = kept.issue(unnumbered)
+    }
+
+    lines = kept.invoices.flat_map(invoice => invoice.lines)
+    for day in 0..=through {
+      charged = lines.filter(line => line.span.start <= day < line.span.end)
+      expect charged.sum(line => line.sacks) <= 30
+    }
+  }
+}

@@ -1120,9 +1120,10 @@ test "generated runs give the model's invoices, which add up to a statement" (
   seed: u32,
   first_day: FirstDay,
   has_one_card: Bool,
+  is_renumbered: Bool,
 ) with scenarios {
   set_time_limit(120s)
-  turns = book_model.turns(seed, first_day, has_one_card)
+  turns = book_model.turns(seed, first_day, has_one_card, is_renumbered)
   from = " --from {model.date(first_day)}"
   with_only("", () => {
     var expected = ModelBook { first_day }, issued = List<Text>()

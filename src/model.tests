@@ -62,6 +62,8 @@ pub data Sack { lot: Text, owner: Party, sales: List<Int> = [], is_here: Bool = 
 
 pub data ModelLot {
   number: Text,
+  first_part: Size?,
+  parts: List<Text> = [],
   delivery: Delivery,
   card: Card,
   sacks: List<Sack>,
@@ -118,10 +120,15 @@ fn ModelLot.write_row(edit self, day: Int, sack: Sack, count: Int, deed: Deed) -
   @rows.push(row)
   _ = @owners.add(sack.owner)
   if deed is :sell(buyer) { _ = @owners.add(buyer) }
+  if deed is :divide { @parts.push(to) }
   row
 }
 
-fn ModelLot.next_part(self) -> Text { "{@number}-{@rows.size}" }
+fn ModelLot.next_part(self) -> Text {
+  if @first_part is some(first) { "K-{first + @parts.size}" } else { "{@number}-{@rows.size}" }
+}
+
+pub fn ModelLot.has_number(self, number: Text) -> Bool { number == @number or @parts.has(number) }
 
 fn ModelLot.held_with(self, chosen: Sack) -> List<Int> {
   var held = List<Int>()
@@ -209,13 +216,22 @@ fn ModelLot.wait_until(edit self, day: Int) {
   }
 }
 
-fn ModelLot.new(number: Str, delivery: Delivery, card: Card) -> ModelLot {
+fn ModelLot.new(number: Str, first_part: Size?, delivery: Delivery, card: Card) -> ModelLot {
   whole = Sack { lot: number, owner: delivery.producer }
   count = 6 - delivery.missing_sacks
   day = delivery.arrival
   text = "{date(day)},receive,{number},{count},{whole.owner.name},,{delivery.grade.code}"
   rows: List<Row> = [Row { day, turn: number, text }]
-  var lot = ModelLot { number, delivery, card, sacks: List.filled(count, whole), day, rows }
+  var lot = ModelLot {
+    number,
+    first_part,
+    delivery,
+    card,
+    sacks: List.filled(count, whole),
+    day,
+    rows,
+  }
+
   _ = lot.owners.add(delivery.producer)
   if delivery.mistake is some(:before_arrival) {
     lot.fault = Fault { row: lot.write_row(day - 1, whole, 1, :collect), held: 0 }
@@ -299,9 +315,15 @@ pub fn Draw.season(self) -> Season {
   }
 }
 
-pub fn Model.new(season: Season, card: Card = Card {}) -> Model {
+// With a `shift`, the lots' numbers are rotated by that much, and all of their divisions are
+// numbered in one series. So a number passes to another lot when an earlier one's rows change.
+pub fn Model.new(season: Season, card: Card = Card {}, shift: Size? = none) -> Model {
   var lots = List<ModelLot>()
-  for position, delivery in season.deliveries { lots.push(ModelLot("K{position}", delivery, card)) }
+  for position, delivery in season.deliveries {
+    first_part: Size? = if shift is none { none } else { lots.sum(lot => lot.parts.size) }
+    lots.push(ModelLot("K{(position + (shift else 0)) % 4}", first_part, delivery, card))
+  }
+
   rows = lots.flat_map(lot => lot.rows)
   billed_rows = lots.filter(lot => lot.fault is none).flat_map(lot => lot.rows)
   dated = (if billed_rows.is_empty() { rows } else { billed_rows }).map(row => row.day).sorted()

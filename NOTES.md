@@ -16,7 +16,7 @@ None.
 10. With no lot stopped and one rate card, an owner's invoices add up, in sack-days and cents, to their statement from the latest run's ledger for all the book's days.
 11. An issued invoice never changes, and no number is skipped or used twice.
 12. A new rate card never changes what the book charges for a day already covered.
-13. While a received lot is stopped, nothing is charged for it or its divisions, and nothing is credited for them to the owners that its rows name.
+13. While a received lot is stopped, nothing is charged for it or its divisions, and nothing is credited for them to the owners that its rows name. But a stop doesn't hold what was invoiced as part of another received lot that's still in the ledger and isn't stopped.
 14. The book is saved, wholly or not at all, before any invoice is printed. A draft or a refusal leaves it alone.
 15. Passing over an owner leaves no gap in the numbers, and changes no line on anyone else's invoice.
 16. A draft shows exactly the invoices that the same run would issue.
@@ -45,6 +45,7 @@ None.
 - The comparison counts only charged sack-days. Where just the rate differs, the change in sack-days is 0, and the reason says how many were repriced.
 - A correction is the sacks now chargeable to an owner for a lot, day and rate, less those invoiced so far. Consecutive days with the same lot, rate and difference make one line, even across runs. They're sorted by lot, first day and rate.
 - A lot number that's in the ledger is stopped or not as the ledger now has it. One that's gone goes with the received lot that it was last billed with, even in a run that passed over its owners. So a division whose rows are removed while its lot is stopped stands until the lot is put right, for the owners that the lot's rows still name.
+- What an owner was invoiced for a number counts as part of the received lot that had the number at their last invoice, leaving out any while it was held. So a moved division stands with its new lot once that owner has had an invoice since the move, and not before. That lot is "still in the ledger" only if a receipt has its number.
 - An owner whose `Due` would be exactly 0.00 is passed over: they get no invoice or draft, and their lines don't count as invoiced. The days are covered all the same, on that run's rate card.
 - The one exception keeps rule 10: if every run so far, this one included, has had the same rate card, the sack-days have to come to 0 as well. So when 10 sacks at 1.20 are mended to 12 at 1.00, an invoice for 0.00 is issued. A stopped lot makes no difference to that, by rule 6.
 - Nothing links a mended lot number to the old one. If the mend is passed over and the lot is then stopped, the old number is credited in full, as gone from the ledger, and the new one is charged once it's put right.

@@ -55,11 +55,14 @@ An owner whose `Due` would be exactly 0.00 is passed over, in a draft too. That 
 
 There's one exception. Lines at different rates can cancel in shillings but not in sack-days, as when 10 sacks at 1.20 are mended to 12 at 1.00. If the book has only ever had one rate card, that invoice for 0.00 is still issued, so that the owner's invoices add up to their statement in sack-days too.
 
-While a lot is stopped, nothing is charged for it or its divisions. Standard error says so, and the invoices don't. What was invoiced for it stands, but only for the owners that its rows name, buyers and its divisions' rows included. Anyone else is invoiced as if that lot weren't in the ledger, even if that credits them.
+While a lot is stopped, nothing is charged for it or its divisions. Standard error says so, and the invoices don't. What was invoiced for it stands, but only for the owners that its rows name, buyers and its divisions' rows included. Anyone else is invoiced as if that lot weren't in the ledger, even if that credits them. Nor does a stop hold what was invoiced as part of another received lot that's still in the ledger and isn't stopped. So if a division's row is mended to divide a stopped lot, the lot that it left is corrected as usual, and the division is credited.
 
 The ledger can't say which lot an old number meant, so:
 - If a stopped lot's number was mended and that hasn't been invoiced yet, the old number is credited, as gone from the ledger.
 - If one lot's number was mended and a different lot with the old number is stopped, **an owner who's named in both lots can still be charged twice** until the stop is put right.
+- So can the owner of a division that moves to a stopped lot, if the lot that it left has been renumbered too and they haven't been invoiced since.
+
+An earlier release's book still works, but that release can't read it again after this one has saved it. Those releases didn't record a division's move when they passed over its owner. Such a division stands with its new lot, so it can be charged twice if that's stopped before the owner's next invoice.
 
 A day keeps the rates, free days and grace of the run that first covered it, even for a lot that's entered late. So invoice the days at the old rates before you change them. A grade that wasn't on a day's card takes the first later run's card that has it.
 

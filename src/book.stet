@@ -10,11 +10,16 @@ import ./tariff { Tariff }
 // The text is kept whole, so that no later change to the layout can alter a copy.
 pub data Invoice { number: Int, lines: List<Line>, text: Text }
 
-// `origins` gives the received lot that each lot number was last billed with.
+// One owner's invoiced lines for one lot number.
+pub data Account { owner: Text, lot: Text }
+
+// `origins` gives the received lot that each lot number was last billed with. Where that has
+// changed since an account's last invoice, `moved_from` gives the lot that it was invoiced with.
 pub type Book {
   pub readonly coverage: Coverage,
   pub readonly invoices: List<Invoice> = [],
   pub readonly origins: Map<Text, Text> = Map(),
+  pub readonly moved_from: Map<Account, Text> = Map(),
 }
   // No number is skipped or used twice.
   claim every at, invoice in @invoices { invoice.number == at + 1 }
@@ -31,7 +36,14 @@ pub fn Book.cover(edit self, end: Boundary, card: Map<Text, Tariff>) {
   @coverage.add_run(end, card)
 }
 
-pub fn Book.set_origins(edit self, take origins: Map<Text, Text>) { @origins = origins }
+pub fn Book.set_origins(
+  edit self,
+  take origins: Map<Text, Text>,
+  take moved_from: Map<Account, Text>,
+) {
+  @origins = origins
+  @moved_from = moved_from
+}
 
 // Gives a draft the next number, and returns the text to send.
 pub fn Book.issue(edit self, unnumbered: Draft) -> Text {

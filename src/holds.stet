@@ -1,23 +1,40 @@
 // Nothing is due for a stopped lot, but that's no reason to credit it. This decides which of the
 // invoiced lines stand as they are.
 import ./billing { Billing }
+import ./book { Account }
 import ./charges { Line }
 import ./names { Names }
 
-// What a stopped lot's rows say of one of its numbers.
-data Stop { owners: Frozen<Set<Text>> }
+// One of a stopped lot's numbers as its rows spell it, and the owners that they name.
+data Stop { number: Text, owners: Frozen<Set<Text>> }
 
-// `origins` is the book's, brought up to date by this run.
-pub type Holds { stops: Map<Text, Stop>, origins: Map<Text, Text> }
+// `billed` has the numbers of the received lots that aren't stopped. The last two fields are the
+// book's, brought up to date by this run.
+pub type Holds {
+  stops: Map<Text, Stop>,
+  billed: Set<Text>,
+  origins: Map<Text, Text>,
+  moved_from: Map<Account, Text>,
+}
 
-pub fn Holds.new(billed: Billing, take origins: Map<Text, Text>, edit numbers: Names) -> Holds {
+pub fn Holds.new(
+  billed: Billing,
+  take origins: Map<Text, Text>,
+  take moved_from: Map<Account, Text>,
+  edit numbers: Names,
+) -> Holds {
   var stops = Map<Text, Stop>()
   for stopped in billed.stopped {
     owners = Frozen.of(stopped.lot.owners())
-    for number in stopped.lot.numbers() { stops[numbers.add(number)] = Stop { owners } }
+    for number in stopped.lot.numbers() { stops[numbers.add(number)] = Stop { number, owners } }
   }
 
-  Holds { stops, origins }
+  Holds {
+    stops,
+    billed: Set.of(billed.bills.map(bill => bill.lot.receipt.lot)),
+    origins,
+    moved_from,
+  }
 }
 
 // The ledger can't say which lot an old number meant, so a stop only counts for those it names.
@@ -27,13 +44,36 @@ fn Holds.stop_for(self, owner: Str, number: Str) -> read Stop? {
 }
 
 // A number is stopped along with the lot that it was last billed with, even if its rows are gone.
-fn Holds.is_held(self, owner: Str, number: Str) -> Bool {
+fn Holds.is_stopped(self, owner: Str, number: Str) -> Bool {
   @stop_for(owner, number) is not none
     or (@origins.get(number) is some(origin) and @stop_for(owner, origin) is not none)
 }
 
-// Returns the lines that don't stand.
+// A lot that's billed has all of its sacks charged, so what was invoiced as part of it can't stand
+// as well.
+fn Holds.is_held(self, owner: Str, number: Str) -> Bool {
+  if not @is_stopped(owner, number) { return false }
+  invoiced_with = @moved_from.get(Account { owner, lot: number }) else @origins.get(number)
+  not (invoiced_with is some(received) and @billed.has(received))
+}
+
+// Returns the lines that don't stand. Any that a stopped lot has given up take its spelling.
 pub fn Holds.to_correct(self, take invoiced: List<Line>) -> List<Line> {
   invoiced.retain(line => not @is_held(line.charge.owner, line.charge.lot))
+  for edit line in invoiced {
+    if @stop_for(line.charge.owner, line.charge.lot) is some(stop) { line.charge.lot = stop.number }
+  }
+
   invoiced
+}
+
+// Returns what remains of `moved_from` once these owners are invoiced. That brings each of their
+// accounts into line with the ledger, unless it's held.
+pub fn Holds.moves_left(self, invoiced_owners: Set<Text>) -> Map<Account, Text> {
+  var left = copy @moved_from
+  left.retain((account, _) => {
+    not invoiced_owners.has(account.owner) or @is_held(account.owner, account.lot)
+  })
+
+  left
 }

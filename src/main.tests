@@ -1059,6 +1059,47 @@ test "a division that's moved to a stopped lot isn't charged twice" with scenari
   })
 }
 
+test "a move is remembered for each owner until they're invoiced" with scenarios {
+  sale = "2026-09-09,sell,A1,4,Nandi,Bob,\n2026-09-30,collect,A1,4,Bob,,\n"
+  moved = two_lots + dividing("K2") + sale
+  with_only(two_lots + dividing("K1") + sale, () => {
+    expect run_command(first_run).exit_code == 0
+    expect brief(invoice_through("2026-10-01", moved).stdout).filter(line => line.contains(" for "))
+      == ["Invoice 3 for Nandi, through 2026-10-01"]
+    expect brief(invoice_through("2026-10-01", moved.replace("A1", "a 1") + stopping("K2")).stdout)
+      == [
+        "Invoice 4 for Bob, through 2026-10-01",
+        "a 1 2026-09-23 2026-09-29 -4 -28 1.00 -28.00 correction",
+        "Due -28 -28.00",
+      ]
+  })
+}
+
+test "a move that was passed over and then undone still stands with its first lot" with scenarios {
+  with_only(two_lots + dividing("K1"), () => {
+    expect run_command(first_run).exit_code == 0
+    expect invoice_through("2026-09-30", two_lots + dividing("K2")) == nothing
+    expect invoice_through("2026-09-30", two_lots + dividing("K1") + stopping("K1")).stdout
+      == nothing.stdout
+  })
+}
+
+// A release whose books had no `moved_from` wrote this, from `misnumbered`.
+const divided_book: [u8] = embed "../test/divided.book"
+
+test "an older book's division isn't charged twice when it moves" with scenarios {
+  is_mended_first = each(true, false)
+  with_only(misnumbered, () => {
+    write_file("book", divided_book)
+    if is_mended_first {
+      expect invoice_through("2026-09-30", numbers_mended) == nothing
+    }
+
+    outcome = invoice_through("2026-09-30", numbers_mended + collecting_k2(10))
+    expect outcome.exit_code == 1 and outcome.stdout == nothing.stdout
+  })
+}
+
 // A release that still issued invoices for 0.00 wrote this, from `september` and then `mended`.
 const zero_due_book: [u8] = embed "../test/zero_due.book"
 

@@ -422,6 +422,18 @@ test "a second column of sacks is refused" with scenarios {
   })
 }
 
+test "ditto marks can't swallow a row, however short it is or its line ends" with scenarios {
+  rows = each(
+    "2026-09-01,receive,K1,10,Farm,,BP1,\"\n2026-09-10,collect,K1,5,Farm,,\"\n",
+    "2026-09-01,receive,K1,10,Farm,,\"\n2026-09-10,collect,K1,5,Farm,,,\"\n",
+    "2026-09-01,receive,K1,10,Farm,,BP1,\"\r2026-09-10,collect,K1,5,Farm,,,\"\n",
+  )
+  with_only("date,event,lot,sacks,owner,to,grade,note\n{rows}", () => {
+    expect run_command("statements ledger.csv --through 2026-09-30")
+      == refused("ledger.csv: line 2: a cell has a line break, or a ditto mark runs on")
+  })
+}
+
 const september = """
   date,event,lot,sacks,owner,to,grade
   2026-09-01,receive,K101,40,Kericho Hills,,BP1

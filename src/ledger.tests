@@ -80,13 +80,22 @@ test "ditto marks in an ignored column don't swallow a row" {
   expect read_leaf(in_header) fails InvalidLedger { .. }
 }
 
-table Note  | text: Str                          | has_stray_quote: Bool {
-  plain     | "wet"                              | false
-  quoted    | "\"wet, torn, light, old, dusty, musty, mixed, 5\"\" hole\"" | false
-  two_lines | "\"wet, torn\nrebagged, weighed\"" | false
-  ditto     | "\""                               | true
-  unclosed  | "\"wet"                            | true
-  inches    | "hole of 5\""                      | true
+table Note    | text: Str                          | is_refused: Bool {
+  plain       | "wet"                              | false
+  quoted      | "\"wet, torn, light, old, dusty, musty, mixed, 5\"\" hole\"" | false
+  saved_ditto | "\"\"\"\""                         | false
+  two_lines   | "\"wet, torn\nrebagged, weighed\"" | true
+  returned    | "\"wet\rtorn\""                    | true
+  only_break  | "\"\r\n\""                         | true
+  ditto       | "\""                               | true
+  unclosed    | "\"wet"                            | true
+  inches      | "hole of 5\""                      | true
+}
+
+table Ending | text: Str {
+  lf         | "\n"
+  cr_lf      | "\r\n"
+  lone_cr    | "\r"
 }
 
 type Column = Int where 0 <= it <= 7
@@ -97,21 +106,36 @@ fn with_cell(row: Str, column: Column, cell: Str) -> Text {
   "{cells.join(",")}\n"
 }
 
-test "no note makes a row vanish, and only a stray quote is refused" (
-  notes: List<Note>,
+data TypedLine { note: Note, ending: Ending, is_short: Bool }
+
+fn TypedLine.is_sound(self) -> Bool {
+  not @note.is_refused and not @is_short and @ending != :lone_cr
+}
+
+fn TypedLine.text(self, row: Str, column: Column) -> Text {
+  kept = if @is_short { row.replace(",,", ",") } else { row }
+  with_cell(kept, min(column, kept.count(",") + 1), @note.text).trim_suffix("\n") + @ending.text
+}
+
+test "each line is read as one row, or the first that can't be is refused" (
+  heading: Note,
+  typed: List<TypedLine>,
   column: Column,
 ) {
-  var text = with_cell(opening.lines()[0], column, "note")
-  for number, note in notes {
-    text.add(with_cell("1970-01-01,receive,K{number},40,Farm,,BP1", column, note.text))
+  lines = [TypedLine { note: heading, ending: :lf, is_short: false }] + typed
+  var text = lines[0].text(opening.lines()[0], column)
+  for number, line in typed {
+    text.add(line.text("1970-01-01,receive,K{number},40,Farm,,BP1", column))
   }
 
-  accepted = read_leaf(text) catch _ {
-    expect notes.any(note => note.has_stray_quote)
+  faulty = lines.find_where(line => not line.is_sound())
+  accepted = read_leaf(text) catch e {
+    named = e.message.cut_text("line ").1?.split_in(ascii_set(": ")).first()?.to_int()
+    expect faulty is some(position) and named == position + 1
     return
   }
 
-  expect accepted.lots.size == notes.size
+  expect faulty is none and accepted.lots.size == typed.size
 }
 
 test "a zero-width space doesn't open a second account, and isn't a name" {

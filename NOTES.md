@@ -21,6 +21,7 @@ None.
 15. Passing over an owner leaves no gap in the numbers, and changes no line on anyone else's invoice.
 16. A draft shows exactly the invoices that the same run would issue.
 17. Anyone whom a stopped lot's rows don't name is invoiced as if it weren't there, even if that credits them. Its divisions' rows count, and so do buyers.
+18. No row is ever read as part of another row.
 
 ## Other rules
 - The producer pays during the grace period. The free days are a separate allowance, counted from a lot's arrival.
@@ -36,11 +37,10 @@ None.
 - If every lot is stopped, the default `--from` goes by their rows, since nothing is charged.
 - A period with no days is refused, as when `--through` is before the default `--from`.
 - The whole ledger is refused if it has no rows, or if a row can't be read, has an unknown grade, sells to the seller, creates a lot number a second time or names one that's never created.
-- Names and lot numbers that differ only in case, spacing or the kind of apostrophe are the same, and are printed as they were first spelled in the file. Spacing is any number of spaces, before, after or inside, no-break spaces and invisible characters included: `K 101` is `K101`, and `Jo Ann` is `Joann`. Other punctuation and accents count, so `K-101` is another lot. A tab or a line break inside a name is refused.
+- Names and lot numbers that differ only in case, spacing or the kind of apostrophe are the same, and are printed as they were first spelled in the file. Spacing is any number of spaces, before, after or inside, no-break spaces and invisible characters included: `K 101` is `K101`, and `Jo Ann` is `Joann`. Other punctuation and accents count, so `K-101` is another lot. A tab inside a name is refused.
 - A grade is matched to the rate card in the same way. If several of the card's grades match, the one that's spelled as typed, with straight apostrophes, is used. Failing that it's the first with the same case and spacing, or else the first.
 - A blank line has only ordinary spaces and tabs. A row of blank cells is skipped too, if it has as many as the header.
 - `grade` is ignored on any row but a receipt.
-- A quoted note may have several lines. But if it also has as many commas as a whole row, the ledger is refused, since that's how a row looks between two ditto marks.
 - In the comparison, an owner is a producer for the lots that they delivered, even if they buy some back, and a buyer for the rest.
 - The comparison counts only charged sack-days. Where just the rate differs, the change in sack-days is 0, and the reason says how many were repriced.
 - A correction is the sacks now chargeable to an owner for a lot, day and rate, less those invoiced so far. Consecutive days with the same lot, rate and difference make one line, even across runs. They're sorted by lot, first day and rate.

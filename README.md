@@ -74,6 +74,8 @@ A day keeps the rates, free days and grace of the run that first covered it, eve
 
 It's a CSV file with the columns `date,event,lot,sacks,owner,to,grade`, like [this example](examples/ledger.csv). Dates are written as 2026-09-01, and events in any case. Blank lines are skipped, and messages give the file's own line numbers. Other columns are ignored, even if they share a heading, but none of these seven headings may be repeated, in any case.
 
+**Notes must stay on one line.** A ledger is refused if any cell has a line feed or a carriage return inside it, even a quoted note or a heading, since that's also how a row looks between two ditto marks. The message gives the line where that row starts. Quoted commas and quotes within one line are fine.
+
 | `event` | `owner` | `to` | `grade` |
 |-|-|-|-|
 | `receive` | the producer | | one that `rates` lists |

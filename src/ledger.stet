@@ -124,12 +124,23 @@ fn Entries.origins(self) -> Map<Text, Int> {
   origins
 }
 
-// Two stray quotes, such as ditto marks, make one cell of the rows between them. That leaves a line
-// break and a whole row's commas inside the cells, which a real note hardly ever has.
-fn check_quotes(cells: [Text], line: Int) {
-  if cells.any(cell => cell.has('\n')) and cells.join("").count(",") >= cells.size - 1 {
-    fail invalid(line, "a quote runs on into the next row, as a ditto mark does")
+// Two stray quotes, such as ditto marks, make one cell of the rows between them, and nothing tells
+// that from a long note. So every row has to stay on its line. One that doesn't is refused for
+// that, and by the line where it starts, whatever else is wrong with it.
+fn next_row(edit reader: csv.Reader) -> Bool {
+  has_row = reader.next() catch e {
+    if e.line > reader.line or has_line_break(reader.row) { fail runs_on(reader.line) }
+    fail e
   }
+
+  if has_row and has_line_break(reader.row) { fail runs_on(reader.line) }
+  has_row
+}
+
+fn has_line_break(cells: [Text]) -> Bool { cells.any(cell => cell.has('\n') or cell.has('\r')) }
+
+fn runs_on(line: Int) -> InvalidLedger {
+  invalid(line, "a cell has a line break, or a ditto mark runs on")
 }
 
 const blanks = ascii_set(" \t")
@@ -143,23 +154,19 @@ fn with_blank_lines_emptied(text: Str) -> Text {
     .join("\n")
 }
 
-// The CSV reader refuses any repeated heading. So the header is written again, over the same lines,
-// with the real headings as Row spells them and each ignored one replaced by its position.
+// The CSV reader refuses any repeated heading. So the header is written again, with the real
+// headings as Row spells them and each ignored one replaced by its position.
 fn with_plain_header(text: Str) -> Text {
   var header = csv.reader(text, ','), headings = List<Text>()
-  if not header.next() { return text }
-  check_quotes(header.row, header.line)
+  if not next_row(edit header) { return text }
   columns = csv.column_names<Row>()
   for position, cell in header.row {
     heading = cell.trim().lower_ascii()
     headings.push(if columns.has(heading) { heading } else { "{position}" })
   }
 
-  line_breaks = header.row.sum(cell => cell.count("\n"))
-  plain = headings.join(",") + "\n".repeat(line_breaks)
   var lines = text.split('\n').list()
-  lines.remove_range(header.line, header.line + line_breaks)
-  lines[header.line - 1] = plain
+  lines[header.line - 1] = headings.join(",")
   lines.join("\n")
 }
 
@@ -172,9 +179,8 @@ fn read_entries(text: Str, tariffs: Map<Text, Tariff>) -> Entries {
     }
   }
 
-  while reader.next() {
+  while next_row(edit reader) {
     if reader.row.all(cell => cell.is_blank()) { continue }
-    check_quotes(reader.row, reader.line)
     entries.add(reader.decode<Row>(csv.RecordOptions { trim_cells: true }), reader.line, tariffs)
   }
 

@@ -6,6 +6,8 @@ const opening = "date,event,lot,sacks,owner,to,grade\n1970-01-01,receive,K1,40,F
 
 fn read_leaf(text: Str) -> Ledger { read(text, Map.of_pairs([("BP1", leaf_tariff)])) }
 
+const line_break = "a cell has a line break, or a ditto mark runs on"
+
 // Returns why a ledger is refused if these rows follow its opening.
 fn refusal(rows: Str) -> Text {
   _ = read_leaf(opening + rows) catch e { return e.message }
@@ -55,7 +57,8 @@ test "a lot number is created exactly once" {
 test "a row that makes no sense is refused with its line" {
   expect refusal("1970-01-02,receive,K2,1,Ann,,XX") == "line 3: `grade` must be one of BP1"
   expect refusal("1970-01-02,sell,K1,1,Farm,,") == "line 3: `to` is empty"
-  expect refusal("1970-01-02,sell,K1,1,Farm,\"A\nB\",") == "line 3: `to` has a control character"
+  expect refusal("1970-01-02,sell,K1,1,Farm,\"A\nB\",") == "line 3: {line_break}"
+  expect refusal("1970-01-02,sell,K1,1,Farm,A\tB,") == "line 3: `to` has a control character"
   expect refusal("1970-01-02,sell,K1,1,Farm,FARM,")
     == "line 3: Farm is both the seller and the buyer"
   expect refusal("1970-01-02,collect,K1,1,Farm,Ann,") == "line 3: `to` is only for sell and divide"
@@ -73,11 +76,10 @@ expect read_leaf("\nx") fails InvalidLedger { message: "line 2: the header has n
 
 test "ditto marks in an ignored column don't swallow a row" {
   rows = "1970-01-02,collect,K1,30,Farm,,\"\n1970-01-03,collect,K1,30,Farm,,\"\n"
-  problem = "a quote runs on into the next row, as a ditto mark does"
-  expect refusal(rows) == "line 3: {problem}"
+  expect refusal(rows) == "line 3: {line_break}"
 
   in_header = opening.replace("\n", ",\"\n")
-  expect read_leaf(in_header) fails InvalidLedger { .. }
+  expect read_leaf(in_header) fails InvalidLedger { message: "line 1: {line_break}" }
 }
 
 table Note    | text: Str                          | is_refused: Bool {
@@ -263,11 +265,12 @@ test "a line with anything else on it isn't skipped" {
   expect refusal(line) == "a row has a different number of cells than the header, on line 3"
 }
 
-test "a blank line inside a note is no row, and doesn't hide a ditto mark" {
+test "blank lines and blank cells don't hide a line break" {
   rows = "1970-01-02,collect,K1,1,Farm,,\"wet\n \t\ntorn\"\n1970-01-03,collect,K1,1,Farm,,"
-  expect read_leaf(opening + rows).lots[0].movements.map(movement => movement.line) == [3, 6]
+  expect refusal(rows) == "line 3: {line_break}"
+  expect refusal(",,,,,,\"{each("\n", "\r")}\"") == "line 3: {line_break}"
   expect refusal("1970-01-02,collect,K1,1,Farm,,\"\n \n1970-01-03,collect,K1,1,Farm,,\"")
-    == "line 3: a quote runs on into the next row, as a ditto mark does"
+    == "line 3: {line_break}"
 }
 
 table Heading | text: Str {
@@ -277,7 +280,6 @@ table Heading | text: Str {
   number      | "1"
   plural      | "dates"
   with_comma  | "\"note,date\""
-  two_lines   | "\"bay\n \nnumber\""
 }
 
 data ExtraColumn { heading: Heading, position: Size }
@@ -298,8 +300,7 @@ test "ignored columns never change how a ledger is read, whatever their headings
     wide.add("{cells.join(",")}\n")
   }
 
-  line_breaks = extras.sum(extra => extra.heading.text.count("\n"))
-  expect read_model(wide) == read_model("\n".repeat(line_breaks + 1) + lines.join("\n"))
+  expect read_model(wide) == read_model("\n" + lines.join("\n"))
 }
 
 test "a real heading can't be repeated, in any case or place" (column: Column, seed: u32) {

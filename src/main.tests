@@ -434,6 +434,16 @@ test "ditto marks can't swallow a row, however short it is or its line ends" wit
   })
 }
 
+test "a ditto mark isn't an owner" with scenarios {
+  text = "date,event,lot,sacks,owner,to,grade\n"
+    + "2026-09-01,receive,K1,10,Farm,,BP1\n2026-09-01,receive,K2,10,\"\"\"\",,BP1\n"
+    + "2026-09-01,receive,K3,10,Nandi,,PD\n2026-09-01,receive,K4,10,\"\"\"\",,PD\n"
+  with_only(text, () => {
+    expect run_command("statements ledger.csv --through 2026-09-30")
+      == refused("ledger.csv: line 3: `owner` has no letter or digit")
+  })
+}
+
 const september = """
   date,event,lot,sacks,owner,to,grade
   2026-09-01,receive,K101,40,Kericho Hills,,BP1

@@ -318,3 +318,51 @@ test "a real heading can't be repeated, in any case or place" (column: Column, s
 expect read_leaf("Ledger\n{opening}") fails InvalidLedger {
   message: "line 1: the header has no `date` column",
 }
+
+// Each place where a name or a lot number is typed, with a row that has NAME there.
+table Place | column: Str | row: Str {
+  producer  | "owner"     | "1970-01-02,receive,K2,1,NAME,,BP1"
+  collector | "owner"     | "1970-01-02,collect,K1,1,NAME,,"
+  buyer     | "to"        | "1970-01-02,sell,K1,1,Farm,NAME,"
+  lot       | "lot"       | "1970-01-02,receive,NAME,1,Farm,,BP1"
+  division  | "to"        | "1970-01-02,divide,K1,1,Farm,NAME,"
+}
+
+// Unicode counts `modifier` and `filler` as letters, and folds `subscript` to one.
+table Glyph        | text: Str  | is_letter_or_digit: Bool {
+  ditto            | "\"\""     | false
+  curled           | "”"        | false
+  cjk_ditto        | "\u{3003}" | false
+  commas           | ",,"       | false
+  hyphen           | "-"        | false
+  straight         | "'"        | false
+  right            | "’"        | false
+  left             | "‘"        | false
+  modifier         | "ʼ"        | false
+  backtick         | "`"        | false
+  space            | " "        | false
+  filler           | "\u{3164}" | false
+  subscript        | "\u{345}"  | false
+  leaf             | "🍃"       | false
+  latin            | "q"        | true
+  arabic           | "ش"        | true
+  han              | "茶"       | true
+  digit            | "7"        | true
+  devanagari_digit | "७"        | true
+  ethiopic_digit   | "፯"        | true
+}
+
+test "a name or a lot number is accepted exactly if it has a letter or a digit" (
+  place: Place,
+  glyphs: List<Glyph>,
+) {
+  name = glyphs.map(glyph => glyph.text).join("")
+  expect refusal(place.row.replace("NAME", "\"{name}\""))
+    == if glyphs.any(glyph => glyph.is_letter_or_digit) {
+      "accepted"
+    } else if glyphs.all(glyph => glyph is :space | :filler) {
+      "line 3: `{place.column}` is empty"
+    } else {
+      "line 3: `{place.column}` has no letter or digit"
+    }
+}

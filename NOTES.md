@@ -38,6 +38,7 @@ None.
 - A period with no days is refused, as when `--through` is before the default `--from`.
 - The whole ledger is refused if it has no rows, or if a row can't be read, has an unknown grade, sells to the seller, creates a lot number a second time or names one that's never created.
 - Names and lot numbers that differ only in case, spacing or the kind of apostrophe are the same, and are printed as they were first spelled in the file. Spacing is any number of spaces, before, after or inside, no-break spaces and invisible characters included: `K 101` is `K101`, and `Jo Ann` is `Joann`. Other punctuation and accents count, so `K-101` is another lot. A tab inside a name is refused.
+- Any of Unicode's numerals counts as a digit in a name or a lot number, even `Ⅷ` or `½`. An invisible character never counts as a letter.
 - A grade is matched to the rate card in the same way. If several of the card's grades match, the one that's spelled as typed, with straight apostrophes, is used. Failing that it's the first with the same case and spacing, or else the first.
 - A blank line has only ordinary spaces and tabs. A row of blank cells is skipped too, if it has as many as the header.
 - `grade` is ignored on any row but a receipt.

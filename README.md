@@ -85,6 +85,8 @@ It's a CSV file with the columns `date,event,lot,sacks,owner,to,grade`, like [th
 
 In names, lot numbers and grades, the marks `'`, `’`, `‘`, `ʼ` and `` ` `` are all matched and sorted as `'`. So `Murang'a Tea` and `Murang’a Tea` are one owner, printed as first spelled, but `Muranga Tea` is someone else.
 
+A ledger is refused if an owner, a buyer or a lot number has no letter or digit of any script, as with a ditto mark. Those five apostrophes aren't letters. But `ditto` or `-do-` is taken for a name, so write every name out.
+
 A lot's first 7 days are free. A sack's first sale is its auction, and its producer goes on paying for 14 days of grace. After that, each day falls to whoever owns the sack. A producer who has bought sacks back sells those before their unsold ones, and they get no new grace.
 
 One day's rows go in the file's order, so write a purchase above that day's collection. A collection that's written above the purchase it depends on stops its lot.

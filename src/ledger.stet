@@ -58,6 +58,7 @@ fn read_name(edit known: Names, cell: Str, column: Str, line: Int) -> Text {
     fail invalid(line, "`{column}` has a control character")
   }
 
+  if not names.has_letter_or_digit(name) { fail invalid(line, "`{column}` has no letter or digit") }
   known.add(name)
 }
 

@@ -25,6 +25,15 @@ fn key(name: Str) -> Text { folded(name, "") }
 
 pub fn is_blank(name: Str) -> Bool { visible(name).is_blank() }
 
+// Unicode counts one of the apostrophes as a letter, and some invisible characters too. It files
+// some scripts' digits, such as Ethiopic's, under other kinds of number.
+pub fn has_letter_or_digit(name: Str) -> Bool {
+  straightened(visible(name)).chars.any(char => {
+    unicode.is_letter(char)
+      or unicode.category(char) is :decimal_number | :letter_number | :other_number
+  })
+}
+
 // Returns the name as it was first spelled.
 pub fn Names.add(edit self, name: Str) -> Text { @spellings.get_or_insert(key(name), name) }
 

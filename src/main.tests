@@ -444,6 +444,29 @@ test "a ditto mark isn't an owner" with scenarios {
   })
 }
 
+test "what nobody can see doesn't refuse a ledger, and no direction mark is printed"
+    with scenarios {
+  text = "date,event,lot,sacks,owner,to,grade\n"
+    + "2026-09-01,receive,\u{202a}K1\u{202c},10,Farm\u{200e},\u{200b},BP1\n"
+    + "2026-09-10,collect,K1,5,\u{2066}Farm\u{2069},\u{a0},\n"
+  with_only(text, () => {
+    expect run_command("statements ledger.csv --through 2026-09-30") == CommandResult {
+      stdout: """
+        Rent from 2026-09-01 through 2026-09-30, in KES
+
+        Statement for Farm
+        Lot   From        Through     Sacks  Sack-days  Rate  Amount  Basis
+        K1    2026-09-01  2026-09-07     10         70  free    0.00  before auction
+        K1    2026-09-08  2026-09-09     10         20  1.20   24.00  before auction
+        K1    2026-09-10  2026-09-30      5        105  1.20  126.00  before auction
+        Free                                        70          0.00
+        Due                                        125        150.00
+
+        """,
+    }
+  })
+}
+
 const september = """
   date,event,lot,sacks,owner,to,grade
   2026-09-01,receive,K101,40,Kericho Hills,,BP1

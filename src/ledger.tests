@@ -366,3 +366,48 @@ test "a name or a lot number is accepted exactly if it has a letter or a digit" 
       "line 3: `{place.column}` has no letter or digit"
     }
 }
+
+const direction_marks = "\u{61c}\u{200e}\u{200f}\u{202a}\u{202b}\u{202c}\u{202d}\u{202e}"
+  + "\u{2066}\u{2067}\u{2068}\u{2069}"
+
+// Puts some of the characters of `extras` before, inside and after a text.
+fn sprinkled(text: Str, extras: Str, edit rng: random.Rng) -> Text {
+  choices = extras.char_list()
+  var typed = ""
+  for at in 0..=text.size {
+    while rng.below(3) == 0 { typed.push_char(choices[rng.below(choices.size)]) }
+    if at < text.size { typed.add(text[at..at + 1]) }
+  }
+
+  typed
+}
+
+test "direction marks in names, and anything unseen in an empty `to`, change nothing" (
+  draw: Draw,
+  seed: u32,
+) {
+  unseen = "{direction_marks} \u{a0}\u{202f}\u{ad}\u{200b}\u{2060}\u{feff}"
+  plain = Model(draw.season()).csv + ",,,,,,\n"
+  var rng = random.new(seed), pasted = "{plain.lines()[0]}\n"
+  for line in plain.lines()[1..] {
+    var cells = line.split(',').map(cell => "{cell}")
+    for column in [2, 4, 5] {
+      extras: Str = if cells[column].is_empty() { unseen } else { direction_marks }
+      cells[column] = sprinkled(" {cells[column]} ", extras, edit rng)
+    }
+
+    pasted.add("{cells.join(",")}\n")
+  }
+
+  expect read_model(pasted) == read_model(plain)
+}
+
+test "a direction mark is no name, and doesn't excuse a control character" (place: Place) {
+  for mark in direction_marks.chars {
+    expect refusal(place.row.replace("NAME", "{mark}")) == "line 3: `{place.column}` is empty"
+    for control in ["\t", "\u{1b}", "\u{2028}"] {
+      expect refusal(place.row.replace("NAME", "A{mark}{control}B"))
+        == "line 3: `{place.column}` has a control character"
+    }
+  }
+}

@@ -22,6 +22,7 @@ None.
 16. A draft shows exactly the invoices that the same run would issue.
 17. Anyone whom a stopped lot's rows don't name is invoiced as if it weren't there, even if that credits them. Its divisions' rows count, and so do buyers.
 18. No row is ever read as part of another row.
+19. A direction mark in a name or lot number never changes what anyone owes.
 
 ## Other rules
 - The producer pays during the grace period. The free days are a separate allowance, counted from a lot's arrival.
@@ -40,7 +41,7 @@ None.
 - Names and lot numbers that differ only in case, spacing or the kind of apostrophe are the same, and are printed as they were first spelled in the file. Spacing is any number of spaces, before, after or inside, no-break spaces and invisible characters included: `K 101` is `K101`, and `Jo Ann` is `Joann`. Other punctuation and accents count, so `K-101` is another lot. A tab inside a name is refused.
 - Any of Unicode's numerals counts as a digit in a name or a lot number, even `Ⅷ` or `½`. An invisible character never counts as a letter.
 - A grade is matched to the rate card in the same way. If several of the card's grades match, the one that's spelled as typed, with straight apostrophes, is used. Failing that it's the first with the same case and spacing, or else the first.
-- A blank line has only ordinary spaces and tabs. A row of blank cells is skipped too, if it has as many as the header.
+- A blank line has only ordinary spaces and tabs. A row of blank cells is skipped too, if it has as many as the header. A blank cell has only spacing, as it's meant for names above.
 - `grade` is ignored on any row but a receipt.
 - In the comparison, an owner is a producer for the lots that they delivered, even if they buy some back, and a buyer for the rest.
 - The comparison counts only charged sack-days. Where just the rate differs, the change in sack-days is 0, and the reason says how many were repriced.

@@ -85,6 +85,8 @@ It's a CSV file with the columns `date,event,lot,sacks,owner,to,grade`, like [th
 
 In names, lot numbers and grades, the marks `'`, `’`, `‘`, `ʼ` and `` ` `` are all matched and sorted as `'`. So `Murang'a Tea` and `Murang’a Tea` are one owner, printed as first spelled, but `Muranga Tea` is someone else.
 
+In names and lot numbers, the direction marks U+061C, U+200E, U+200F, U+202A to U+202E and U+2066 to U+2069 count as spacing, and are never printed. A `to` with only no-break spaces or invisible characters is empty.
+
 A ledger is refused if an owner, a buyer or a lot number has no letter or digit of any script, as with a ditto mark. Those five apostrophes aren't letters. But `ditto` or `-do-` is taken for a name, so write every name out.
 
 A lot's first 7 days are free. A sack's first sale is its auction, and its producer goes on paying for 14 days of grace. After that, each day falls to whoever owns the sack. A producer who has bought sacks back sells those before their unsold ones, and they get no new grace.

@@ -1,7 +1,6 @@
 // Reads the warehouse's ledger, and sorts its rows into the lots that were received.
 import csv
 import time
-import unicode
 import ./days { Day }
 import ./lot { Action, Lot, Movement, Receipt, Sacks, is_in_date_order, is_sound }
 import ./names { Names }
@@ -52,7 +51,7 @@ fn invalid(line: Int, problem: Str) -> InvalidLedger {
 }
 
 fn read_name(edit known: Names, cell: Str, column: Str, line: Int) -> Text {
-  name = unicode.trim(cell)
+  name = names.spelling_in(cell)
   if names.is_blank(name) { fail invalid(line, "`{column}` is empty") }
   if name.chars.any(char => char.is_unsafe_to_print()) {
     fail invalid(line, "`{column}` has a control character")
@@ -74,7 +73,7 @@ fn Entries.add(edit self, row: Row, line: Int, tariffs: Map<Text, Tariff>) {
   day = row.date.day_number()
   number = read_name(edit @numbers, row.lot, "lot", line)
   owner = read_name(edit @owners, row.owner, "owner", line)
-  if row.event is :receive | :collect and not row.to.is_empty() {
+  if row.event is :receive | :collect and not names.is_blank(row.to) {
     fail invalid(line, "`to` is only for sell and divide")
   }
 
@@ -181,7 +180,7 @@ fn read_entries(text: Str, tariffs: Map<Text, Tariff>) -> Entries {
   }
 
   while next_row(edit reader) {
-    if reader.row.all(cell => cell.is_blank()) { continue }
+    if reader.row.all(cell => names.is_blank(cell)) { continue }
     entries.add(reader.decode<Row>(csv.RecordOptions { trim_cells: true }), reader.line, tariffs)
   }
 

@@ -10,6 +10,15 @@ fn visible(name: Str) -> Text {
   unicode.split_where(name, char => unicode.is_default_ignorable(char)).join("")
 }
 
+fn is_direction_mark(char: Char) -> Bool {
+  char is '\u{61c}' | '\u{200e}' | '\u{200f}' | '\u{202a}'..='\u{202e}' | '\u{2066}'..='\u{2069}'
+}
+
+// Returns the name in a cell as it's printed. A direction mark could reorder the figures beside it.
+pub fn spelling_in(cell: Str) -> Text {
+  unicode.trim(unicode.split_where(cell, char => is_direction_mark(char)).join(""))
+}
+
 // Pasted text also curls its apostrophes, and a clerk may type a backtick for one.
 fn straightened(name: Str) -> Text {
   unicode.split_where(name, char => char is '\u{2019}' | '\u{2018}' | '\u{2bc}' | '`').join("'")

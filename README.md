@@ -135,6 +135,7 @@ Proved, about the book:
 - A run keeps every earlier invoice unchanged, and the copy for a number is the text that was issued under it.
 - Once a day has rates, free days and grace for a grade, no later rate card changes them. That it gets them from the right run's card, and that corrections use them, is only tested.
 - For each owner, lot, day and rate, the correction is what's now chargeable less what was invoiced. Finding those two amounts is only tested.
+- No stop holds anything that was invoiced to an owner whom no stopped lot's rows name. Matching the book's names to the ledger's is only tested.
 - Each of a run's lines goes to its own owner, once, and to nobody else. `Due` is the exact sum of an owner's lines.
 - An owner is passed over exactly when their lines come to 0.00. If the book has had only one rate card, they must come to 0 sack-days too. Everyone else's lines and order stay as they were. Telling whether the book has had one card is only tested.
 - `invoice` saves the book before it prints any invoice. No other command writes a file, and nor does `--draft`.

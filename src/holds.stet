@@ -2,7 +2,7 @@
 // invoiced lines stand as they are.
 import ./billing { Billing }
 import ./book { Account }
-import ./charges { Line }
+import ./charges { Charge, Line }
 import ./names { Names }
 
 // One of a stopped lot's numbers as its rows spell it, and the owners that they name.
@@ -17,12 +17,22 @@ pub type Holds {
   moved_from: Map<Account, Text>,
 }
 
+spec fn Holds.concerns(self, owner: Str) -> Bool {
+  any _, stop in @stops { stop.owners.has(owner) }
+}
+
 pub fn Holds.new(
   billed: Billing,
   take origins: Map<Text, Text>,
   take moved_from: Map<Account, Text>,
   edit numbers: Names,
 ) -> Holds {
+  claim every owner: Text {
+    if result.concerns(owner) {
+      billed.stopped.any(stopped => stopped.lot.has_row_for(owner))
+    }
+  }
+
   var stops = Map<Text, Stop>()
   for stopped in billed.stopped {
     owners = Frozen.of(stopped.lot.owners())
@@ -59,12 +69,32 @@ fn Holds.is_held(self, owner: Str, number: Str) -> Bool {
 
 // Returns the lines that don't stand. Any that a stopped lot has given up take its spelling.
 pub fn Holds.to_correct(self, take invoiced: List<Line>) -> List<Line> {
-  invoiced.retain(line => not @is_held(line.charge.owner, line.charge.lot))
-  for edit line in invoiced {
-    if @stop_for(line.charge.owner, line.charge.lot) is some(stop) { line.charge.lot = stop.number }
+  // Anyone whom no stopped lot names has all of their lines corrected, just as they were invoiced.
+  claim every owner: Text {
+    if not @concerns(owner) {
+      result.filter(line => line.charge.owner == owner)
+        == (old invoiced).filter(line => line.charge.owner == owner)
+    }
   }
 
-  invoiced
+  var lines = List<Line>()
+  for at, line in take invoiced {
+    invariant every owner: Text {
+      if not @concerns(owner) {
+        lines.filter(kept => kept.charge.owner == owner)
+          == (old invoiced)[..at].filter(kept => kept.charge.owner == owner)
+      }
+    }
+
+    if @is_held(line.charge.owner, line.charge.lot) { continue }
+    if @stop_for(line.charge.owner, line.charge.lot) is some(stop) {
+      lines.push(Line { ..line, charge: Charge { ..line.charge, lot: stop.number } })
+    } else {
+      lines.push(line)
+    }
+  }
+
+  lines
 }
 
 // Returns what remains of `moved_from` once these owners are invoiced. That brings each of their

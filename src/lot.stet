@@ -24,6 +24,8 @@ pub data Lot {
 
 // Returns everyone who is recorded as having owned some of the lot.
 pub fn Lot.owners(self) -> Set<Text> {
+  claim every owner: Text { result.has(owner) == @has_row_for(owner) }
+
   var owners = Set.of([@receipt.producer])
   for movement in @movements {
     _ = owners.add(movement.owner)
@@ -51,6 +53,12 @@ pub spec fn is_in_date_order(movements: [Movement]) -> Bool {
 
 pub spec fn Lot.has_row_on(self, day: Int) -> Bool {
   @receipt.day == day or @movements.any(movement => movement.day == day)
+}
+
+pub spec fn Lot.has_row_for(self, owner: Str) -> Bool {
+  @receipt.producer == owner or @movements.any(movement => {
+    movement.owner == owner or (movement.action is :sell(buyer) and buyer == owner)
+  })
 }
 
 // How moving this many sacks should change an owner's stock in a lot.

@@ -16,12 +16,15 @@ fn is_direction_mark(char: Char) -> Bool {
 
 // Returns the name in a cell as it's printed. A direction mark could reorder the figures beside it.
 pub fn spelling_in(cell: Str) -> Text {
+  if cell.is_ascii() { return unicode.trim(cell) }
   unicode.trim(unicode.split_where(cell, char => is_direction_mark(char)).join(""))
 }
 
 // Pasted text also curls its apostrophes, and a clerk may type a backtick for one.
+fn is_apostrophe(char: Char) -> Bool { char is '\u{2019}' | '\u{2018}' | '\u{2bc}' | '`' }
+
 fn straightened(name: Str) -> Text {
-  unicode.split_where(name, char => char is '\u{2019}' | '\u{2018}' | '\u{2bc}' | '`').join("'")
+  unicode.split_where(name, char => is_apostrophe(char)).join("'")
 }
 
 // What's compared of a name, with `gap` between its words.
@@ -32,12 +35,15 @@ fn folded(name: Str, gap: Str) -> Text {
 // Every space is ignored, wherever it is, so "K 101" is "K101".
 fn key(name: Str) -> Text { folded(name, "") }
 
-pub fn is_blank(name: Str) -> Bool { visible(name).is_blank() }
+pub fn is_blank(name: Str) -> Bool {
+  name.chars.all(char => char.is_space() or unicode.is_default_ignorable(char))
+}
 
 // Unicode counts one of the apostrophes as a letter, and some invisible characters too. It files
 // some scripts' digits, such as Ethiopic's, under other kinds of number.
 pub fn has_letter_or_digit(name: Str) -> Bool {
-  straightened(visible(name)).chars.any(char => {
+  name.chars.any(char => {
+    if is_apostrophe(char) or unicode.is_default_ignorable(char) { return false }
     unicode.is_letter(char)
       or unicode.category(char) is :decimal_number | :letter_number | :other_number
   })

@@ -47,7 +47,7 @@ None.
 - The comparison counts only charged sack-days. Where just the rate differs, the change in sack-days is 0, and the reason says how many were repriced.
 - A correction is the sacks now chargeable to an owner for a lot, day and rate, less those invoiced so far. Consecutive days with the same lot, rate and difference make one line, even across runs. They're sorted by lot, first day and rate.
 - A lot number that's in the ledger is stopped or not as the ledger now has it. One that's gone goes with the received lot that it was last billed with, even in a run that passed over its owners. So a division whose rows are removed while its lot is stopped stands until the lot is put right, for the owners that the lot's rows still name.
-- What an owner was invoiced for a number counts as part of the received lot that had the number at their last invoice, leaving out any while it was held. So a moved division stands with its new lot once that owner has had an invoice since the move, and not before. That lot is "still in the ledger" only if a receipt has its number.
+- For rule 13, a division was invoiced as part of the lot that it was in at its owner's last invoice, not counting invoices issued while it was held. So a moved division stands with its new lot once that owner has had an invoice since the move, and not before. A received lot is still in the ledger only if a receipt has its number.
 - An owner whose `Due` would be exactly 0.00 is passed over: they get no invoice or draft, and their lines don't count as invoiced. The days are covered all the same, on that run's rate card.
 - The one exception keeps rule 10: if every run so far, this one included, has had the same rate card, the sack-days have to come to 0 as well. So when 10 sacks at 1.20 are mended to 12 at 1.00, an invoice for 0.00 is issued. A stopped lot makes no difference to that, by rule 6.
 - Nothing links a mended lot number to the old one. If the mend is passed over and the lot is then stopped, the old number is credited in full, as gone from the ledger, and the new one is charged once it's put right.

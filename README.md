@@ -55,12 +55,12 @@ An owner whose `Due` would be exactly 0.00 is passed over, in a draft too. That 
 
 There's one exception. Lines at different rates can cancel in shillings but not in sack-days, as when 10 sacks at 1.20 are mended to 12 at 1.00. If the book has only ever had one rate card, that invoice for 0.00 is still issued, so that the owner's invoices add up to their statement in sack-days too.
 
-While a lot is stopped, nothing is charged for it or its divisions. Standard error says so, and the invoices don't. What was invoiced for it stands, but only for the owners that its rows name, buyers and its divisions' rows included. Anyone else is invoiced as if that lot weren't in the ledger, even if that credits them. Nor does a stop hold what was invoiced as part of another received lot that's still in the ledger and isn't stopped. So if a division's row is mended to divide a stopped lot, the lot that it left is corrected as usual, and the division is credited.
+While a lot is stopped, nothing is charged for it or its divisions. Standard error says so, and the invoices don't. What was invoiced for it stands, but only for the owners that its rows name, buyers and its divisions' rows included. Anyone else is invoiced as if that lot weren't in the ledger, even if that credits them. Nor does a stop hold what was invoiced as part of another received lot that's still in the ledger and isn't stopped. So if a division's row is mended to divide a stopped lot, the lot that it left is corrected as usual, and the division is credited. A credit that was passed over waits too if its lot is then stopped, even while the rent that it canceled is charged.
 
 The ledger can't say which lot an old number meant, so:
 - If a stopped lot's number was mended and that hasn't been invoiced yet, the old number is credited, as gone from the ledger.
 - If one lot's number was mended and a different lot with the old number is stopped, **an owner who's named in both lots can still be charged twice** until the stop is put right.
-- So can the owner of a division that moves to a stopped lot, if the lot that it left has been renumbered too and they haven't been invoiced since.
+- So can the owner of a division that moves to a stopped lot, if the lot that it left has also been renumbered or made a division, and they haven't been invoiced since.
 
 An earlier release's book still works, but that release can't read it again after this one has saved it. Those releases didn't record a division's move when they passed over its owner. Such a division stands with its new lot, so it can be charged twice if that's stopped before the owner's next invoice.
 
@@ -140,13 +140,13 @@ Proved, about the book:
 - An owner is passed over exactly when their lines come to 0.00. If the book has had only one rate card, they must come to 0 sack-days too. Everyone else's lines and order stay as they were. Telling whether the book has had one card is only tested.
 - `invoice` saves the book before it prints any invoice. No other command writes a file, and nor does `--draft`.
 
-It isn't proved that invoices charge each sack-day just once, or that a stopped lot leaves the other lots' invoices alone. Both are only tested, and the monthly routine above says when an owner can be charged twice.
+It isn't proved that invoices charge each sack-day just once, or that anyone whom a stopped lot doesn't name gets exactly the invoice that they would without it. Both are only tested, and the monthly routine above says when an owner can be charged twice.
 
 Checked on every comparison: for each owner and lot, the old bill plus the listed differences is the new bill, in sack-days and in cents. Where the reason is that tea is aged from arrival, the old rate is the one for the time since the first sale. If either check fails, nothing is printed.
 
 Only tested:
 - The Python, and that each lot gets its grade's rates.
-- Reading the CSV, matching and sorting names, finding the received lot that a row belongs to, and the order of one day's rows.
+- Reading the CSV, with one row to a line, which names are refused, dropping direction marks, matching and sorting names, finding the received lot that a row belongs to, and the order of one day's rows.
 - Choosing which of an owner's sacks move, and reading the command line.
 - That retyping a date in one received lot changes no line for another, in either report.
 - That each step is handed all that the one before it gave: the lots, the bills, and an owner's lines to be totaled.
@@ -155,10 +155,10 @@ Only tested:
 - Who counts as a producer, which owners go in each row of the summary, the total of free days, the notices of stopped lots, and all printing.
 - That an invoice's new days end on `--through`, and are charged as `statements` charges them.
 - That each owner who isn't passed over gets an invoice, and that the saved book has the invoices that were printed.
-- That an owner's invoices add up to their statement, that a stopped lot's invoices stand, matching names and grades between the book and the ledger, and the order and merging of corrections.
+- That an owner's invoices add up to their statement, that a stopped lot's invoices stand for those it names, that a moved division's don't, matching names and grades between the book and the ledger, and the order and merging of corrections.
 - That lines which were passed over come with the owner's next invoice, and that `--draft` shows the invoices that the same run would issue.
 - Writing and reading the book's file, refusing a damaged one, and the other refusals. That a kill, a power cut or a failing disk leaves the old book or the new, and that two runs at once don't both use a number.
 
 For these, generated ledgers go through a model, src/model.tests, that walks the warehouse one sack and one day at a time. They have up to four lots that share owners, with three grades, shuffled rows, mistakes, and periods that begin or end among the rows. Both printed reports are read back and compared with the model, sack-day by sack-day. A ledger of 50,000 lots and 350,000 rows takes about 4 seconds and 400 MB to compare. Time grows faster with the rows of a single lot: one that's sold and collected in 20,000 parts takes three or four times as long.
 
-A second model, src/book_model.tests, follows five runs of `invoice` a day at a time, while rows arrive late, lots are stopped, mended, regraded and removed, owners are passed over, and the rate card changes. With those 50,000 lots, a year's book is about 60 MB, and a run takes about 3 seconds and 550 MB. Both grow with the book, since every run reads all of it.
+A second model, src/book_model.tests, follows five runs of `invoice` a day at a time, while rows arrive late, lots are stopped, mended, regraded, renumbered and removed, divisions move between lots, owners are passed over, and the rate card changes. With those 50,000 lots, a year's book is about 60 MB, and a run takes about 3 seconds and 550 MB. Both grow with the book, since every run reads all of it. Smaller generated books, in src/invoicing.tests, set each run beside the same run without a stopped lot, and check that an owner whose divisions move never pays for more sacks than they had.

@@ -11,6 +11,9 @@ import ./model { Model }
 import ./stock { Stock }
 import ./tariff { Band, Rate, Tariff }
 
+pub const columns = "date,event,lot,sacks,owner,to,grade"
+pub const header = "{columns}\n"
+
 pub const leaf_tariff = Tariff {
   free_days: 7,
   grace_days: 14,

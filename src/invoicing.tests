@@ -1,7 +1,7 @@
 // Runs small books whose lots keep swapping numbers, owners and divisions, and stopping.
 import random
 import ./days
-import ./fixtures { leaf_tariff }
+import ./fixtures { header, leaf_tariff }
 
 const card: Map<Text, Tariff> = Map.of_pairs([("BP1", leaf_tariff)])
 const people: List<Text> = ["Ann", "Bob", "Farm", "Hill"]
@@ -26,7 +26,7 @@ fn Sketch.mentions(self, owner: Text) -> Bool {
 }
 
 fn drafts_for(edit kept: Book, lots: [Sketch], through: Int) -> List<Draft> {
-  text = "date,event,lot,sacks,owner,to,grade\n" + lots.map(sketch => sketch.rows()).join("")
+  text = header + lots.map(sketch => sketch.rows()).join("")
   prepare(edit kept, ledger.read(text, card), card, days.date(through)).drafts
 }
 

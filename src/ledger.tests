@@ -1,8 +1,8 @@
 import random
-import ./fixtures { leaf_tariff }
+import ./fixtures { columns, header, leaf_tariff }
 import ./model { Draw, Grade, Model }
 
-const opening = "date,event,lot,sacks,owner,to,grade\n1970-01-01,receive,K1,40,Farm,,BP1\n"
+const opening = "{header}1970-01-01,receive,K1,40,Farm,,BP1\n"
 
 fn read_leaf(text: Str) -> Ledger { read(text, Map.of_pairs([("BP1", leaf_tariff)])) }
 
@@ -125,7 +125,7 @@ test "each line is read as one row, or the first that can't be is refused" (
   column: Column,
 ) {
   lines = [TypedLine { note: heading, ending: :lf, is_short: false }] + typed
-  var text = lines[0].text(opening.lines()[0], column)
+  var text = lines[0].text(columns, column)
   for number, line in typed {
     text.add(line.text("1970-01-01,receive,K{number},40,Farm,,BP1", column))
   }
@@ -176,8 +176,7 @@ test "each grade on a rate card can be received, and gets its own rates" (
 test "any apostrophe matches any other in lot numbers, owners and grades" {
   first = each("'", "’", "‘", "ʼ", "`")
   second = each("'", "’", "‘", "ʼ", "`")
-  text = """
-    date,event,lot,sacks,owner,to,grade
+  text = header + """
     1970-01-01,receive,K{first}1,40,O{first}Neil,,B{second}P
     1970-01-02,divide,K{second}1,4,O{second}Neil,K{first}2,
     1970-01-03,collect,K{second}2,4,O{second}Neil,,
@@ -305,10 +304,9 @@ test "ignored columns never change how a ledger is read, whatever their headings
 
 test "a real heading can't be repeated, in any case or place" (column: Column, seed: u32) {
   var rng = random.new(seed)
-  for heading in opening.lines()[0].split(',') {
-    header =
-      with_cell("{opening.lines()[0]},note,note", column, " {in_any_case(heading, edit rng)}")
-    expect read_leaf(" \n{header}") fails InvalidLedger {
+  for heading in columns.split(',') {
+    repeated = with_cell("{columns},note,note", column, " {in_any_case(heading, edit rng)}")
+    expect read_leaf(" \n{repeated}") fails InvalidLedger {
       message: "two columns have the same name, on line 2",
     }
   }

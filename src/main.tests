@@ -3,7 +3,7 @@ import server/scenarios {
   CommandResult, check_all_or_nothing, check_concurrent, read_file_bytes, run_command, write_file,
 }
 import ./book_model { ModelBook, Turn }
-import ./fixtures { bill_as_in, printed_cells, printed_number }
+import ./fixtures { bill_as_in, columns, header, printed_cells, printed_number }
 import ./legacy { Legacy }
 import ./model { Draw, Grade, Model, Party }
 import ./tariff { Band, Rate, Shillings }
@@ -13,13 +13,13 @@ const example_statements: [u8] = embed "../examples/statements.txt"
 const example_comparison: [u8] = embed "../examples/comparison.txt"
 
 // Runs a scene on a machine whose ledger.csv has just this text.
-fn with_only(text: Str, scene: fn()) {
+fn with_ledger(text: Str, scene: fn()) {
   scenarios.run(main, autostart: false, files: [("ledger.csv", copy text.bytes)], scene)
 }
 
 // Runs a scene on a machine whose ledger.csv is the example ledger, followed by these rows.
-fn with_ledger(more_rows: Str, scene: fn()) {
-  with_only(example_ledger.utf8_lossy() + more_rows, scene)
+fn with_example_ledger(more_rows: Str, scene: fn()) {
+  with_ledger(example_ledger.utf8_lossy() + more_rows, scene)
 }
 
 fn refused(message: Str) -> CommandResult {
@@ -27,7 +27,7 @@ fn refused(message: Str) -> CommandResult {
 }
 
 test "the rates come from the old module" with scenarios {
-  with_ledger("", () => {
+  with_example_ledger("", () => {
     expect run_command("rates") == CommandResult {
       stdout: """
         Grade  Free days  Grace days  KES a sack-day
@@ -44,14 +44,14 @@ test "the rates come from the old module" with scenarios {
 }
 
 test "the example's statements" with scenarios {
-  with_ledger("", () => {
+  with_example_ledger("", () => {
     expect run_command("statements ledger.csv --through 2026-11-05")
       == CommandResult { stdout: example_statements.utf8_lossy() }
   })
 }
 
 test "a period includes both of its dates, and doesn't change the tea's age" with scenarios {
-  with_ledger("", () => {
+  with_example_ledger("", () => {
     expect run_command("statements ledger.csv --from 2026-11-01 --through 2026-11-02").stdout == """
       Rent from 2026-11-01 through 2026-11-02, in KES
 
@@ -76,7 +76,7 @@ const overdrawn_explanation = "Lot N7 isn't billed: on line 11, "
 
 test "a stopped lot is on its owners' statements, with nothing charged" with scenarios {
   notice = "Lot N7, with any lots divided from it, isn't billed: its stock doesn't add up.\n"
-  with_ledger(overdrawn_lot, () => {
+  with_example_ledger(overdrawn_lot, () => {
     expect run_command("statements ledger.csv --through 2026-11-05") == CommandResult {
       exit_code: 1,
       stdout: "{example_statements.utf8_lossy()}{notice}\nStatement for Tinderet Estate\n{notice}",
@@ -86,7 +86,7 @@ test "a stopped lot is on its owners' statements, with nothing charged" with sce
 }
 
 test "input that can't be billed prints no statements" with scenarios {
-  with_ledger("2026-09-02,receive,N7,{Int.max_value()},Tinderet Estate,,PD", () => {
+  with_example_ledger("2026-09-02,receive,N7,{Int.max_value()},Tinderet Estate,,PD", () => {
     expect run_command("statements ledger.csv --through 2026-11-05")
       == refused("the totals are too large to count")
     expect run_command("statements absent --through 2026-11-05")
@@ -95,7 +95,7 @@ test "input that can't be billed prints no statements" with scenarios {
       "there are no days from 2026-11-06 through 2026-11-05, so check --from and --through"
     )
 
-    write_file("empty", "date,event,lot,sacks,owner,to,grade\n")
+    write_file("empty", header)
     expect run_command("statements empty --through 2026-11-05") == refused("the ledger has no rows")
     write_file("typo", concat([example_ledger, "2026-10-01,collect,K110,1,Pwani Exports,,"]))
     expect run_command("statements typo --through 2026-11-05")
@@ -104,7 +104,7 @@ test "input that can't be billed prints no statements" with scenarios {
 }
 
 test "the example's comparison" with scenarios {
-  with_ledger("", () => {
+  with_example_ledger("", () => {
     expect run_command("compare ledger.csv --through 2026-11-05")
       == CommandResult { stdout: example_comparison.utf8_lossy() }
   })
@@ -112,7 +112,7 @@ test "the example's comparison" with scenarios {
 
 test "a stopped lot is left out of both sides of the comparison" with scenarios {
   notice = "Lot N7 is left out of both: its stock doesn't add up.\n"
-  with_ledger(overdrawn_lot, () => {
+  with_example_ledger(overdrawn_lot, () => {
     expect run_command("compare ledger.csv --through 2026-11-05") == CommandResult {
       exit_code: 1,
       stdout: example_comparison.utf8_lossy().replace("KES\n", "KES\n{notice}"),
@@ -126,7 +126,7 @@ test "an owner's lots are added up, apart for each role" with scenarios {
     2026-10-29,receive,P1,10,Pwani Exports,,PD
     2026-10-28,receive,P2,1,Pwani Exports,,BMF
     """
-  with_ledger(rows, () => {
+  with_example_ledger(rows, () => {
     printed = run_command("compare ledger.csv --through 2026-11-05").stdout
     expect printed.lines()[4..10].map(line => line.words().list().join(" ")) == [
       "Producers 852 1,019.60 852 1,019.60 0 0.00",
@@ -141,7 +141,7 @@ test "an owner's lots are added up, apart for each role" with scenarios {
 
 test "a comparison that doesn't add up isn't printed" with scenarios {
   Legacy.bill.answer_next([])
-  with_ledger("", () => {
+  with_example_ledger("", () => {
     expect run_command("compare ledger.csv --through 2026-11-05") == CommandResult {
       exit_code: 3,
       stderr: "tea-rent: can't explain the old module's bill to Kericho Hills for lot K101\n",
@@ -151,7 +151,7 @@ test "a comparison that doesn't add up isn't printed" with scenarios {
 
 test "a rate card that makes no sense is reported" with scenarios {
   Legacy.tariffs.answer_next(:malformed)
-  with_ledger("", () => {
+  with_example_ledger("", () => {
     outcome = run_command("statements ledger.csv --through 2026-11-05")
     expect outcome.exit_code == 3 and outcome.stdout == ""
     expect outcome.stderr.starts_with("tea-rent: the old module failed: each grade needs rates")
@@ -167,7 +167,7 @@ test "a generated ledger has the model's period, exit code and faulty rows" (dra
   var options = " --through {model.date(expected.last_day)}"
   if season.from is some(day) { options.add(" --from {model.date(day)}") }
 
-  with_only(expected.csv, () => {
+  with_ledger(expected.csv, () => {
     outcome = run_command("statements ledger.csv{options}")
     if expected.first_day > expected.last_day {
       expect outcome.exit_code == 2 and outcome.stdout == ""
@@ -193,7 +193,7 @@ test "a generated ledger has the model's period, exit code and faulty rows" (dra
 
 test "someone who collects from a lot that was never theirs is told that it's stopped"
     with scenarios {
-  with_ledger("2026-10-01,collect,K101,1,Zanzibar Teas,,", () => {
+  with_example_ledger("2026-10-01,collect,K101,1,Zanzibar Teas,,", () => {
     outcome = run_command("statements ledger.csv --through 2026-11-05")
     expect outcome.exit_code == 1
     expect outcome.stdout.contains("Statement for Zanzibar Teas\nLot K101, with any lots divided")
@@ -201,8 +201,7 @@ test "someone who collects from a lot that was never theirs is told that it's st
 }
 
 test "differences are listed even if they cancel out" with scenarios {
-  swap = """
-    date,event,lot,sacks,owner,to,grade
+  swap = header + """
     2026-09-01,receive,A,5,Farm,,PD
     2026-09-01,sell,A,5,Farm,Ann,
     2026-09-01,sell,A,5,Ann,Bob,
@@ -210,7 +209,7 @@ test "differences are listed even if they cancel out" with scenarios {
     2026-09-01,sell,B,5,Farm,Bob,
     2026-09-01,sell,B,5,Bob,Ann,
     """
-  with_ledger("", () => {
+  with_example_ledger("", () => {
     write_file("swap.csv", swap)
     printed = run_command("compare swap.csv --through 2026-09-16").stdout
     lines = printed.split_text("\n\n").list()[2].lines()
@@ -225,7 +224,7 @@ test "differences are listed even if they cancel out" with scenarios {
 
 test "a very large lot is followed to the sack" with scenarios {
   rows = "2026-11-05,receive,V1,5000000001,Vast,,PD\n2026-11-13,collect,V1,4999999999,Vast,,"
-  with_ledger(rows, () => {
+  with_example_ledger(rows, () => {
     lines = run_command("statements ledger.csv --through 2026-11-13").stdout.lines()
     expect printed_cells(lines[lines.size - 1]) == ["Due", "5,000,000,003", "5,000,000,003.00"]
   })
@@ -237,7 +236,7 @@ test "a mistyped year in a stopped lot doesn't lengthen anyone else's bill" with
     2062-09-02,receive,N7,20,Tinderet Estate,,PD
     {each(2026, 2006)}-10-01,collect,N7,20,Tinderet Estate,,
     """
-  with_ledger(rows, () => {
+  with_example_ledger(rows, () => {
     outcome = run_command("statements ledger.csv --through 2026-11-05")
     lines = outcome.stdout.lines()
     expect printed_cells(lines[lines.size - 1]) == ["Due", "10", "10.00"]
@@ -246,8 +245,7 @@ test "a mistyped year in a stopped lot doesn't lengthen anyone else's bill" with
   })
 }
 
-const mistyped_collection = """
-  date,event,lot,sacks,owner,to,grade
+const mistyped_collection = header + """
   2026-09-01,receive,K1,10,Kericho Hills,,BP1
   2026-09-19,collect,K1,5,Kericho Hills,,
   2026-09-01,receive,K2,10,Nandi,,PD
@@ -257,7 +255,7 @@ const mistyped_collection = """
 test "nothing is billed without --through" with scenarios {
   command = each("statements", "compare")
   options = each("", " --from 2026-09-01")
-  with_only(mistyped_collection, () => {
+  with_ledger(mistyped_collection, () => {
     outcome = run_command("{command} ledger.csv{options}")
     expect outcome.exit_code == 2 and outcome.stdout == ""
     expect outcome.stderr.contains("--through")
@@ -265,7 +263,7 @@ test "nothing is billed without --through" with scenarios {
 }
 
 test "a mistyped year that still adds up is billed no further than --through" with scenarios {
-  with_only(mistyped_collection, () => {
+  with_ledger(mistyped_collection, () => {
     expect run_command("statements ledger.csv --through 2026-09-30") == CommandResult {
       stdout: """
         Rent from 2026-09-01 through 2026-09-30, in KES
@@ -311,7 +309,7 @@ test "no date in one lot changes what's charged for another" (
   var options = " --through {model.date(expected.last_day)}"
   if season.from is some(from) { options.add(" --from {model.date(from)}") }
 
-  with_only(expected.csv, () => {
+  with_ledger(expected.csv, () => {
     write_file("retyped.csv", expected.csv.replace(row.text, retyped))
     for command in ["statements", "compare"] {
       expect lines_for_other_lots(run_command("{command} retyped.csv{options}").stdout)
@@ -321,8 +319,7 @@ test "no date in one lot changes what's charged for another" (
 }
 
 test "five apostrophes make one owner, and none makes another" with scenarios {
-  text = """
-    date,event,lot,sacks,owner,to,grade
+  text = header + """
     2026-09-01,receive,M1,3,Muranga Tea,,BMF
     2026-09-01,receive,K1,10,Murang’a Tea,,BP1
     2026-09-01,receive,K2,20,Murang'a Tea,,PD
@@ -330,7 +327,7 @@ test "five apostrophes make one owner, and none makes another" with scenarios {
     2026-09-10,collect,K1,6,MURANGʼA TEA,,
     2026-09-10,collect,K2,5,Murang‘a Tea,,
     """
-  with_only(text, () => {
+  with_ledger(text, () => {
     outcome = run_command("statements ledger.csv --from 2026-09-08 --through 2026-09-10")
     expect outcome == CommandResult {
       stdout: """
@@ -357,22 +354,21 @@ test "five apostrophes make one owner, and none makes another" with scenarios {
 }
 
 test "another apostrophe doesn't let an owner sell to themselves" with scenarios {
-  text = """
-    date,event,lot,sacks,owner,to,grade
+  text = header + """
     2026-09-01,receive,K1,10,Murang'a Tea,,BP1
     2026-09-02,sell,K1,10,Murang'a Tea,Murang’a Tea,
     """
-  with_only(text, () => {
+  with_ledger(text, () => {
     expect run_command("statements ledger.csv --through 2026-09-30")
       == refused("ledger.csv: line 3: Murang'a Tea is both the seller and the buyer")
   })
 }
 
 test "a row after the period stops its lot, and is named by the file's own line" with scenarios {
-  text = "date,event,lot,sacks,owner,to,grade\n2026-09-01,receive,K1,10,Nandi,,PD\n  \n"
+  text = "{header}2026-09-01,receive,K1,10,Nandi,,PD\n  \n"
     + "2026-10-15,collect,K1,10,Pwani Exports,,\n2026-10-15,sell,K1,10,Nandi,Pwani Exports,\n"
   notice = "Lot K1, with any lots divided from it, isn't billed: its stock doesn't add up.\n"
-  with_only(text, () => {
+  with_ledger(text, () => {
     expect run_command("statements ledger.csv --through 2026-09-30") == CommandResult {
       exit_code: 1,
       stdout: "Rent from 2026-09-01 through 2026-09-30, in KES\n\n"
@@ -384,12 +380,12 @@ test "a row after the period stops its lot, and is named by the file's own line"
 }
 
 test "a ledger with capitals, blank lines and two note columns is billed" with scenarios {
-  text = "  \ndate,event,lot,sacks,owner,to,grade,note,note\n"
+  text = "  \n{columns},note,note\n"
     + "2026-09-01,RECEIVE,K1,10,Nandi,,PD,dry,bay 4\n   \n"
     + "2026-09-08,Sell,K1,10,Nandi,Pwani Exports,,,\n"
     + "2026-09-24,Divide,K1,4,Pwani Exports,K1-A,,,bay 2\n\t\n"
     + "2026-09-26,Collect,K1,6,Pwani Exports,,,,\n"
-  with_only(text, () => {
+  with_ledger(text, () => {
     outcome = run_command("statements ledger.csv --from 2026-09-20 --through 2026-09-30")
     expect outcome == CommandResult {
       stdout: """
@@ -415,8 +411,8 @@ test "a ledger with capitals, blank lines and two note columns is billed" with s
 }
 
 test "a second column of sacks is refused" with scenarios {
-  text = "date,event,lot,sacks,owner,to,grade,Sacks\n2026-09-01,receive,K1,10,Nandi,,PD,12\n"
-  with_only(text, () => {
+  text = "{columns},Sacks\n2026-09-01,receive,K1,10,Nandi,,PD,12\n"
+  with_ledger(text, () => {
     expect run_command("statements ledger.csv --through 2026-09-30")
       == refused("ledger.csv: two columns have the same name, on line 1")
   })
@@ -428,17 +424,17 @@ test "ditto marks can't swallow a row, however short it is or its line ends" wit
     "2026-09-01,receive,K1,10,Farm,,\"\n2026-09-10,collect,K1,5,Farm,,,\"\n",
     "2026-09-01,receive,K1,10,Farm,,BP1,\"\r2026-09-10,collect,K1,5,Farm,,,\"\n",
   )
-  with_only("date,event,lot,sacks,owner,to,grade,note\n{rows}", () => {
+  with_ledger("{columns},note\n{rows}", () => {
     expect run_command("statements ledger.csv --through 2026-09-30")
       == refused("ledger.csv: line 2: a cell has a line break, or a ditto mark runs on")
   })
 }
 
 test "a ditto mark isn't an owner" with scenarios {
-  text = "date,event,lot,sacks,owner,to,grade\n"
+  text = header
     + "2026-09-01,receive,K1,10,Farm,,BP1\n2026-09-01,receive,K2,10,\"\"\"\",,BP1\n"
     + "2026-09-01,receive,K3,10,Nandi,,PD\n2026-09-01,receive,K4,10,\"\"\"\",,PD\n"
-  with_only(text, () => {
+  with_ledger(text, () => {
     expect run_command("statements ledger.csv --through 2026-09-30")
       == refused("ledger.csv: line 3: `owner` has no letter or digit")
   })
@@ -446,10 +442,10 @@ test "a ditto mark isn't an owner" with scenarios {
 
 test "what nobody can see doesn't refuse a ledger, and no direction mark is printed"
     with scenarios {
-  text = "date,event,lot,sacks,owner,to,grade\n"
+  text = header
     + "2026-09-01,receive,\u{202a}K1\u{202c},10,Farm\u{200e},\u{200b},BP1\n"
     + "2026-09-10,collect,K1,5,\u{2066}Farm\u{2069},\u{a0},\n"
-  with_only(text, () => {
+  with_ledger(text, () => {
     expect run_command("statements ledger.csv --through 2026-09-30") == CommandResult {
       stdout: """
         Rent from 2026-09-01 through 2026-09-30, in KES
@@ -467,8 +463,7 @@ test "what nobody can see doesn't refuse a ledger, and no direction mark is prin
   })
 }
 
-const september = """
-  date,event,lot,sacks,owner,to,grade
+const september = header + """
   2026-09-01,receive,K101,40,Kericho Hills,,BP1
   2026-09-05,sell,K101,40,Kericho Hills,Pwani Exports,
   2026-09-10,receive,M7,20,Murang'a Tea,,PD
@@ -498,7 +493,7 @@ const nothing = CommandResult { stdout: "Nothing to invoice.\n" }
 
 // Runs a scene on a machine whose book has September's invoices.
 fn after_september(scene: fn()) {
-  with_only(september, () => {
+  with_ledger(september, () => {
     expect run_command(first_run) == CommandResult { stdout: september_invoices }
     scene()
   })
@@ -507,6 +502,13 @@ fn after_september(scene: fn()) {
 fn invoice_through(through: Str, text: Str) -> CommandResult {
   write_file("ledger.csv", text)
   run_command("invoice ledger.csv --book book --through {through}")
+}
+
+// Checks that a run invoiced nothing, and stopped just these lots.
+fn expect_only_stops(outcome: CommandResult, lots: [Str]) {
+  expect outcome.exit_code == 1 and outcome.stdout == nothing.stdout
+  expect outcome.stderr.lines().map(line => "{line.cut_text(" isn't billed: ").0}")
+    == lots.map(lot => "tea-rent: Lot {lot}")
 }
 
 // Returns each invoice's heading and lines, with single spaces and without the table's headings.
@@ -530,7 +532,7 @@ test "each invoice is reprinted as it was issued" with scenarios {
 }
 
 test "a run covers the days after the last one's, even if that had no lines" with scenarios {
-  with_only(september, () => {
+  with_ledger(september, () => {
     expect run_command("invoice ledger.csv --book book --from 2026-09-01 --through 2026-09-07")
       == nothing
     expect invoice_through("2026-09-06", september)
@@ -549,7 +551,7 @@ test "a run covers the days after the last one's, even if that had no lines" wit
 }
 
 test "a draft doesn't start a book" with scenarios {
-  with_only(september, () => {
+  with_ledger(september, () => {
     var drafts: Text = september_invoices
     for number in 1..=3 { drafts = drafts.replace("Invoice {number}", "Draft") }
     expect run_command("{first_run} --draft") == CommandResult { stdout: drafts }
@@ -559,7 +561,7 @@ test "a draft doesn't start a book" with scenarios {
 
 test "a book is only started by --from, and for at least a day" with scenarios {
   invoice = "invoice ledger.csv --book book --through 2026-09-30{each("", " --draft")}"
-  with_only(september, () => {
+  with_ledger(september, () => {
     expect run_command(invoice) == refused("there's no book book: to start one, give --from")
     for from in ["2026-10-01", "2026-10-02"] {
       expect run_command("{invoice} --from {from}") == refused(
@@ -578,7 +580,7 @@ test "a refusal prints no invoice and leaves the book alone" with scenarios {
     expect run_command("invoice ledger.csv {options} --from 2026-09-01")
       == refused("book already exists, and --from is only for a new book")
     expect run_command("invoice absent {options}") == refused("\"absent\": no such file or folder")
-    write_file("empty", "date,event,lot,sacks,owner,to,grade\n")
+    write_file("empty", header)
     expect run_command("invoice empty {options}") == refused("the ledger has no rows")
     write_file("typo", "{september}2026-10-01,collect,K110,1,Pwani Exports,,")
     expect run_command("invoice typo {options}")
@@ -604,6 +606,7 @@ test "a file that isn't an intact book is refused, and is left as it is" with sc
   })
 }
 
+// Two of September's rows come late, and the collection of 25 sacks stops M7.
 const october = september + """
   2026-09-25,collect,K101,10,Pwani Exports,,
   2026-09-28,sell,K101,10,Pwani Exports,Baraka Blenders,
@@ -629,9 +632,11 @@ const october_invoices = """
 
   """
 
-const repaired = october.replace("M7,25", "M7,15").replace("Murang'a Tea", "MURANG’A TEA")
+// Its owner is spelled in another way too.
+const october_with_m7_put_right =
+  october.replace("M7,25", "M7,15").replace("Murang'a Tea", "MURANG’A TEA")
 
-const repaired_invoice = """
+const m7_invoice = """
   Invoice 6 for MURANG’A TEA, through 2026-10-31, in KES
   Lot  From        Through     Sacks  Sack-days  Rate  Amount  Basis
   M7   2026-10-01  2026-10-04     20         80  1.00   80.00  correction
@@ -641,8 +646,8 @@ const repaired_invoice = """
 
   """
 
-const november = """
-  date,event,lot,sacks,owner,to,grade
+// K101 is regraded, M7 is gone, and A9 is entered late.
+const november = header + """
   2026-09-01,receive,K101,40,Kericho Hills,,PD
   2026-09-05,sell,K101,40,Kericho Hills,Pwani Exports,
   2026-09-25,collect,K101,10,Pwani Exports,,
@@ -705,8 +710,9 @@ test "three months of late rows, mistakes and repairs" with scenarios {
     expect invoice_through("2026-10-31", october)
       == CommandResult { exit_code: 1, stdout: october_invoices, stderr: stop }
 
-    expect invoice_through("2026-10-31", repaired) == CommandResult { stdout: repaired_invoice }
-    expect invoice_through("2026-10-31", repaired) == nothing
+    expect invoice_through("2026-10-31", october_with_m7_put_right)
+      == CommandResult { stdout: m7_invoice }
+    expect invoice_through("2026-10-31", october_with_m7_put_right) == nothing
     expect invoice_through("2026-09-30", september)
       == refused("book covers 2026-10-31, so --through can't be before that")
 
@@ -741,8 +747,7 @@ test "a name is spelled as in the ledger, or else as it was last invoiced" with 
   })
 }
 
-const two_lots = """
-  date,event,lot,sacks,owner,to,grade
+const two_lots = header + """
   2026-09-01,receive,K1,10,Nandi,,PD
   2026-09-01,receive,K2,10,Nandi,,PD
 
@@ -750,15 +755,17 @@ const two_lots = """
 
 fn dividing(lot: Str) -> Text { "2026-09-09,divide,{lot},4,Nandi,A1,\n" }
 
-fn stopping(lot: Str) -> Text { "2026-09-10,collect,{lot},11,Nandi,,\n" }
+fn collecting(lot: Str, sacks: Int, date: Str) -> Text { "{date},collect,{lot},{sacks},Nandi,,\n" }
+
+// Each of Nandi's lots has only 10 sacks.
+fn stopping(lot: Str) -> Text { collecting(lot, 11, "2026-09-10") }
 
 test "a stopped lot's division stands, even if its row is gone" with scenarios {
-  with_only(two_lots + dividing("K1"), () => {
+  with_ledger(two_lots + dividing("K1"), () => {
     expect run_command(first_run).exit_code == 0
     stopped = two_lots + each(dividing("K1"), "") + stopping("K1")
-    for text in [copy stopped, stopped.replace("K1", "k 1")] {
-      outcome = invoice_through("2026-09-30", text)
-      expect outcome.exit_code == 1 and outcome.stdout == nothing.stdout
+    for number in ["K1", "k 1"] {
+      expect_only_stops(invoice_through("2026-09-30", stopped.replace("K1", number)), [number])
     }
 
     expect invoice_through("2026-09-30", two_lots) == nothing
@@ -773,15 +780,15 @@ test "a stopped lot's division stands, even if its row is gone" with scenarios {
 }
 
 test "a division that's moved to another lot is stopped with that one" with scenarios {
-  with_only(two_lots + dividing("K1"), () => {
+  with_ledger(two_lots + dividing("K1"), () => {
     expect run_command(first_run).exit_code == 0
     moved = two_lots + dividing("K2") + stopping("K1")
     expect brief(invoice_through("2026-09-30", moved).stdout)[1..]
       == ["K2 2026-09-09 2026-09-30 -4 -88 1.00 -88.00 correction", "Due -88 -88.00"]
 
     both_stopped = two_lots + stopping("K1") + stopping("K2")
-    expect invoice_through("2026-09-30", both_stopped).stdout == nothing.stdout
-    expect invoice_through("2026-09-30", two_lots + stopping("K1")).stdout == nothing.stdout
+    expect_only_stops(invoice_through("2026-09-30", both_stopped), ["K1", "K2"])
+    expect_only_stops(invoice_through("2026-09-30", two_lots + stopping("K1")), ["K1"])
     expect brief(invoice_through("2026-10-01", two_lots + stopping("K1")).stdout)[1..] == [
       "A1 2026-09-09 2026-09-30 -4 -88 1.00 -88.00 correction",
       "K2 2026-09-09 2026-09-30 4 88 1.00 88.00 correction",
@@ -836,7 +843,7 @@ test "a new grade's old days take the first run's card that had it, and no draft
 
 test "a card that drops one of two like grades doesn't reprice the other's old days"
     with scenarios {
-  with_only(two_lots, () => {
+  with_ledger(two_lots, () => {
     next_card([("Pd", 1), ("PD", 2)])
     expect run_command(first_run).exit_code == 0
     next_card([("Pd", 1)])
@@ -844,7 +851,7 @@ test "a card that drops one of two like grades doesn't reprice the other's old d
   })
 }
 
-const mended = september.replace("K101", "K110")
+const september_with_k101_as_k110 = september.replace("K101", "K110")
 
 const credit_invoice = """
   Invoice 4 for Murang'a Tea, through 2026-09-30, in KES
@@ -854,7 +861,7 @@ const credit_invoice = """
 
   """
 
-const mended_invoice = """
+const k110_invoice = """
   Invoice 5 for Pwani Exports, through 2026-10-01, in KES
   Lot   From        Through     Sacks  Sack-days  Rate   Amount  Basis
   K101  2026-09-19  2026-09-30    -40       -480  1.20  -576.00  correction
@@ -887,34 +894,34 @@ const free_statement = """
 
 test "an owner with nothing due is passed over, and their lines come with their next invoice"
     with scenarios {
-  late = "{mended}2026-09-28,collect,M7,5,Murang'a Tea,,\n"
+  late = "{september_with_k101_as_k110}2026-09-28,collect,M7,5,Murang'a Tea,,\n"
   later = "{late}2026-09-29,collect,M7,5,Murang'a Tea,,\n"
   emptied =
     later + "2026-10-02,collect,K110,40,Pwani Exports,,\n2026-10-05,collect,M7,10,Murang'a Tea,,\n"
   after_september(() => {
-    expect invoice_through("2026-09-30 --draft", mended) == nothing
-    expect invoice_through("2026-09-30", mended) == nothing
+    expect invoice_through("2026-09-30 --draft", september_with_k101_as_k110) == nothing
+    expect invoice_through("2026-09-30", september_with_k101_as_k110) == nothing
     expect invoice_through("2026-09-30", late) == CommandResult { stdout: credit_invoice }
 
     // Murang'a Tea's correction cancels the new day's rent.
     expect invoice_through("2026-10-01 --draft", later)
-      == CommandResult { stdout: mended_invoice.replace("Invoice 5", "Draft") }
-    expect invoice_through("2026-10-01", later) == CommandResult { stdout: mended_invoice }
+      == CommandResult { stdout: k110_invoice.replace("Invoice 5", "Draft") }
+    expect invoice_through("2026-10-01", later) == CommandResult { stdout: k110_invoice }
     expect invoice_through("2026-10-31", emptied) == CommandResult { stdout: caught_up_invoice }
-    expect run_command("reprint book 5") == CommandResult { stdout: mended_invoice }
+    expect run_command("reprint book 5") == CommandResult { stdout: k110_invoice }
     expect run_command("statements ledger.csv --through 2026-09-03")
       == CommandResult { stdout: free_statement }
   })
 }
 
 // This costs as much in September as the 20 sacks at 1.00 that it replaces.
-const regraded = september.replace("20,Murang'a Tea,,PD", "25,Murang'a Tea,,FNGS")
+const september_with_m7_regraded = september.replace("20,Murang'a Tea,,PD", "25,Murang'a Tea,,FNGS")
 
 test "0.00 is still invoiced if the sack-days wouldn't add up to the statement without it"
     with scenarios {
   other_lot = each("", "2026-09-01,receive,K1,10,Nandi,,PD\n{stopping("K1")}")
   after_september(() => {
-    expect brief(invoice_through("2026-09-30", regraded + other_lot).stdout) == [
+    expect brief(invoice_through("2026-09-30", september_with_m7_regraded + other_lot).stdout) == [
       "Invoice 4 for Murang'a Tea, through 2026-09-30",
       "M7 2026-09-17 2026-09-30 25 350 0.80 280.00 correction",
       "M7 2026-09-17 2026-09-30 -20 -280 1.00 -280.00 correction",
@@ -927,13 +934,13 @@ test "with a second rate card, 0.00 is passed over whatever its sack-days" with 
   options = each("", " --draft")
   after_september(() => {
     next_card([("BP1", 5), ("FNGS", 9)])
-    expect invoice_through("2026-09-30{options}", regraded) == nothing
+    expect invoice_through("2026-09-30{options}", september_with_m7_regraded) == nothing
   })
 }
 
 test "a cent is invoiced, and so is a cent's credit" with scenarios {
-  one_sack = "date,event,lot,sacks,owner,to,grade\n2026-09-23,receive,K1,1,Nandi,,PD\n"
-  with_only(one_sack, () => {
+  one_sack = "{header}2026-09-23,receive,K1,1,Nandi,,PD\n"
+  with_ledger(one_sack, () => {
     next_card([("PD", 0.01)])
     expect brief(run_command(first_run).stdout).last() == "Due 1 0.01"
     collected = "{one_sack}2026-09-30,collect,K1,1,Nandi,,"
@@ -944,7 +951,7 @@ test "a cent is invoiced, and so is a cent's credit" with scenarios {
 test "days are covered, and keep their rate card, when everyone is passed over" with scenarios {
   one_lot = two_lots.lines()[..2].join("\n")
   halved = "{one_lot}\n2026-09-29,collect,K1,5,Nandi,,"
-  with_only(one_lot, () => {
+  with_ledger(one_lot, () => {
     expect run_command(first_run).exit_code == 0
     next_card([("PD", 2)])
     expect invoice_through("2026-10-01", halved) == nothing
@@ -962,7 +969,7 @@ test "days are covered, and keep their rate card, when everyone is passed over" 
 
 test "a mend that was passed over and then undone is never shown" with scenarios {
   after_september(() => {
-    expect invoice_through("2026-09-30", mended) == nothing
+    expect invoice_through("2026-09-30", september_with_k101_as_k110) == nothing
     expect brief(invoice_through("2026-10-01", september).stdout)[3..] == [
       "Invoice 5 for Pwani Exports, through 2026-10-01",
       "K101 2026-10-01 2026-10-01 40 40 1.80 72.00 bought at auction",
@@ -974,7 +981,7 @@ test "a mend that was passed over and then undone is never shown" with scenarios
 test "a division stands with its lot's mended number, but the old number is credited"
     with scenarios {
   renumbered = two_lots.replace("K1", "K3")
-  with_only(two_lots + dividing("K1"), () => {
+  with_ledger(two_lots + dividing("K1"), () => {
     expect run_command(first_run).exit_code == 0
     expect invoice_through("2026-09-30", renumbered + dividing("K3")) == nothing
     outcome = invoice_through("2026-09-30", renumbered + stopping("K3"))
@@ -987,8 +994,8 @@ test "a division stands with its lot's mended number, but the old number is cred
   })
 }
 
-const misnumbered = """
-  date,event,lot,sacks,owner,to,grade
+// Farm's K110 should be K101, and D1 was really divided from K2.
+const three_lots = header + """
   2026-09-01,receive,K110,10,Farm,,BP1
   2026-09-01,receive,K1,10,Nandi,,BP1
   2026-09-01,receive,K2,10,Nandi,,BP1
@@ -997,7 +1004,7 @@ const misnumbered = """
 
   """
 
-const misnumbered_invoices = """
+const three_lots_invoices = """
   Invoice 1 for Farm, through 2026-09-30, in KES
   Lot   From        Through     Sacks  Sack-days  Rate  Amount  Basis
   K110  2026-09-08  2026-09-29     10        220  1.20  264.00  before auction
@@ -1013,12 +1020,13 @@ const misnumbered_invoices = """
 
   """
 
-const numbers_mended = misnumbered.replace("K110", "K101").replace("divide,K1", "divide,K2")
+const three_lots_with_k101_and_d1_moved =
+  three_lots.replace("K110", "K101").replace("divide,K1", "divide,K2")
 
-// Runs a scene on a machine whose book has the invoices for the misnumbered ledger.
-fn after_misnumbering(scene: fn()) {
-  with_only(misnumbered, () => {
-    expect run_command(first_run) == CommandResult { stdout: misnumbered_invoices }
+// Runs a scene on a machine whose book has the invoices for `three_lots`.
+fn after_three_lots(scene: fn()) {
+  with_ledger(three_lots, () => {
+    expect run_command(first_run) == CommandResult { stdout: three_lots_invoices }
     scene()
   })
 }
@@ -1029,27 +1037,26 @@ fn others_lot(collected: Int) -> Text {
 
 test "someone else's stopped lot doesn't hold what was invoiced under its number" with scenarios {
   is_mended_first = each(true, false)
-  after_misnumbering(() => {
+  after_three_lots(() => {
     if is_mended_first {
-      expect invoice_through("2026-09-30", numbers_mended) == nothing
+      expect invoice_through("2026-09-30", three_lots_with_k101_and_d1_moved) == nothing
     }
 
-    expect invoice_through("2026-09-30", numbers_mended + others_lot(6)) == CommandResult {
-      ..nothing,
-      exit_code: 1,
-      stderr: "tea-rent: Lot K110 isn't billed: on line 8, "
-        + "Other collects 6 sacks of K110, but holds 5 on 2026-10-10.\n",
-    }
+    outcome = invoice_through("2026-09-30", three_lots_with_k101_and_d1_moved + others_lot(6))
+    expect_only_stops(outcome, ["K110"])
+    expect outcome.stderr
+      == "tea-rent: Lot K110 isn't billed: on line 8, "
+        + "Other collects 6 sacks of K110, but holds 5 on 2026-10-10.\n"
   })
 }
 
 test "a stopped lot stands for the buyer of a division only while its rows name them"
     with scenarios {
   sale = "2026-09-09,sell,A1,4,Nandi,Bob,\n"
-  with_only(two_lots + dividing("K1") + sale, () => {
+  with_ledger(two_lots + dividing("K1") + sale, () => {
     expect run_command(first_run).exit_code == 0
-    expect invoice_through("2026-09-30", two_lots + dividing("K1") + sale + stopping("K1")).stdout
-      == nothing.stdout
+    still_named = two_lots + dividing("K1") + sale + stopping("K1")
+    expect_only_stops(invoice_through("2026-09-30", still_named), ["K1"])
 
     outcome = invoice_through("2026-09-30", two_lots + each(dividing("K1"), "") + stopping("K1"))
     expect outcome.exit_code == 1
@@ -1060,8 +1067,6 @@ test "a stopped lot stands for the buyer of a division only while its rows name 
     ]
   })
 }
-
-fn collecting_k2(sacks: Int) -> Text { "2026-10-05,collect,K2,{sacks},Nandi,,\n" }
 
 const moved_invoices = """
   Invoice 3 for Nandi, through 2026-10-10, in KES
@@ -1082,32 +1087,32 @@ const moved_invoices = """
 
 test "a division that's moved to a stopped lot isn't charged twice" with scenarios {
   earlier_runs = each(0..=2)
-  moved = numbers_mended + others_lot(5)
-  stopped = CommandResult {
-    ..nothing,
-    exit_code: 1,
-    stderr: "tea-rent: Lot K2 isn't billed: on line 9, "
-      + "Nandi collects 10 sacks of K2, but holds 6 on 2026-10-05.\n",
-  }
-
-  after_misnumbering(() => {
-    for text in [copy numbers_mended, numbers_mended + others_lot(6)][..earlier_runs] {
-      expect invoice_through("2026-09-30", text).stdout == nothing.stdout
+  moved = three_lots_with_k101_and_d1_moved
+  after_three_lots(() => {
+    if earlier_runs >= 1 { expect invoice_through("2026-09-30", moved) == nothing }
+    if earlier_runs == 2 {
+      expect_only_stops(invoice_through("2026-09-30", moved + others_lot(6)), ["K110"])
     }
 
-    expect invoice_through("2026-09-30", moved + collecting_k2(10)) == stopped
-    expect invoice_through("2026-10-10", moved + collecting_k2(6))
-      == CommandResult { stdout: moved_invoices }
+    k2_stopped = moved + others_lot(5) + collecting("K2", 10, "2026-10-05")
+    stopped = invoice_through("2026-09-30", k2_stopped)
+    expect_only_stops(stopped, ["K2"])
+    expect stopped.stderr
+      == "tea-rent: Lot K2 isn't billed: on line 9, "
+        + "Nandi collects 10 sacks of K2, but holds 6 on 2026-10-05.\n"
+
+    k2_put_right = moved + others_lot(5) + collecting("K2", 6, "2026-10-05")
+    expect invoice_through("2026-10-10", k2_put_right) == CommandResult { stdout: moved_invoices }
 
     // Now that the move has been invoiced, the division stands with K2.
-    expect invoice_through("2026-10-10", moved + collecting_k2(10)) == stopped
+    expect invoice_through("2026-10-10", k2_stopped) == stopped
   })
 }
 
 test "a move is remembered for each owner until they're invoiced" with scenarios {
   sale = "2026-09-09,sell,A1,4,Nandi,Bob,\n2026-09-30,collect,A1,4,Bob,,\n"
   moved = two_lots + dividing("K2") + sale
-  with_only(two_lots + dividing("K1") + sale, () => {
+  with_ledger(two_lots + dividing("K1") + sale, () => {
     expect run_command(first_run).exit_code == 0
     expect brief(invoice_through("2026-10-01", moved).stdout).filter(line => line.contains(" for "))
       == ["Invoice 3 for Nandi, through 2026-10-01"]
@@ -1121,37 +1126,38 @@ test "a move is remembered for each owner until they're invoiced" with scenarios
 }
 
 test "a move that was passed over and then undone still stands with its first lot" with scenarios {
-  with_only(two_lots + dividing("K1"), () => {
+  with_ledger(two_lots + dividing("K1"), () => {
     expect run_command(first_run).exit_code == 0
     expect invoice_through("2026-09-30", two_lots + dividing("K2")) == nothing
-    expect invoice_through("2026-09-30", two_lots + dividing("K1") + stopping("K1")).stdout
-      == nothing.stdout
+    undone = two_lots + dividing("K1") + stopping("K1")
+    expect_only_stops(invoice_through("2026-09-30", undone), ["K1"])
   })
 }
 
-// A release whose books had no `moved_from` wrote this, from `misnumbered`.
+// A release whose books had no `moved_from` wrote this, from `three_lots`.
 const divided_book: [u8] = embed "../test/divided.book"
 
 test "an older book's division isn't charged twice when it moves" with scenarios {
   is_mended_first = each(true, false)
-  with_only(misnumbered, () => {
+  with_ledger(three_lots, () => {
     write_file("book", divided_book)
     if is_mended_first {
-      expect invoice_through("2026-09-30", numbers_mended) == nothing
+      expect invoice_through("2026-09-30", three_lots_with_k101_and_d1_moved) == nothing
     }
 
-    outcome = invoice_through("2026-09-30", numbers_mended + collecting_k2(10))
-    expect outcome.exit_code == 1 and outcome.stdout == nothing.stdout
+    k2_stopped = three_lots_with_k101_and_d1_moved + collecting("K2", 10, "2026-10-05")
+    expect_only_stops(invoice_through("2026-09-30", k2_stopped), ["K2"])
   })
 }
 
-// A release that still issued invoices for 0.00 wrote this, from `september` and then `mended`.
+// A release that still issued invoices for 0.00 wrote this, from `september` and then
+// `september_with_k101_as_k110`.
 const zero_due_book: [u8] = embed "../test/zero_due.book"
 
 test "an older book's invoices for 0.00 still reprint, and count as invoiced" with scenarios {
-  with_only(mended, () => {
+  with_ledger(september_with_k101_as_k110, () => {
     write_file("book", zero_due_book)
-    expect brief(invoice_through("2026-10-01", mended).stdout)[3..] == [
+    expect brief(invoice_through("2026-10-01", september_with_k101_as_k110).stdout)[3..] == [
       "Invoice 7 for Pwani Exports, through 2026-10-01",
       "K110 2026-10-01 2026-10-01 40 40 1.80 72.00 bought at auction",
       "Due 40 72.00",
@@ -1211,7 +1217,7 @@ test "generated runs give the model's invoices, which add up to a statement" (
   set_time_limit(120s)
   turns = book_model.turns(seed, first_day, has_one_card, is_renumbered)
   from = " --from {model.date(first_day)}"
-  with_only("", () => {
+  with_ledger("", () => {
     var expected = ModelBook { first_day }, issued = List<Text>()
     for position, turn in turns {
       // This is refused, and prints nothing, if there are no new days.
@@ -1274,7 +1280,7 @@ test "a run that can't save prints nothing, and uses no numbers" with scenarios 
 }
 
 test "a new book is saved wholly or not at all" with scenarios {
-  with_only(september, () => check_all_or_nothing(first_run))
+  with_ledger(september, () => check_all_or_nothing(first_run))
 }
 
 test "a later run is saved wholly or not at all" with scenarios {
@@ -1282,14 +1288,14 @@ test "a later run is saved wholly or not at all" with scenarios {
 }
 
 test "of two runs that start a book at once, one is refused" with scenarios {
-  with_only(september, () => {
+  with_ledger(september, () => {
     check_concurrent(first_run, first_run.replace("09-30", "09-20"), busy: ["another run"])
   })
 }
 
 test "two runs at once issue what they would one after the other" with scenarios {
   after_september(() => {
-    write_file("repaired.csv", repaired)
+    write_file("repaired.csv", october_with_m7_put_right)
     other = second_run.replace("ledger.csv", "repaired.csv")
     check_concurrent(second_run, other, busy: ["another run"])
   })

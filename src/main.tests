@@ -6,63 +6,16 @@ import ./book_model { ModelBook, Turn }
 import ./fixtures { bill_as_in, columns, header, printed_cells, printed_number }
 import ./legacy { Legacy }
 import ./model { Draw, Grade, Model, Party }
+import ./scenes/ledgers { example_statements, example_comparison, with_example_ledger }
 import ./tariff { Band, Rate, Shillings }
 
-const example_ledger: [u8] = embed "../examples/ledger.csv"
-const example_statements: [u8] = embed "../examples/statements.txt"
-const example_comparison: [u8] = embed "../examples/comparison.txt"
-
 // Runs a scene on a machine whose ledger.csv has just this text.
-fn with_ledger(text: Str, scene: fn()) {
+pub fn with_ledger(text: Str, scene: fn()) {
   scenarios.run(main, autostart: false, files: [("ledger.csv", copy text.bytes)], scene)
 }
 
-// Runs a scene on a machine whose ledger.csv is the example ledger, followed by these rows.
-fn with_example_ledger(more_rows: Str, scene: fn()) {
-  with_ledger(example_ledger.utf8_lossy() + more_rows, scene)
-}
-
-fn refused(message: Str) -> CommandResult {
+pub fn refused(message: Str) -> CommandResult {
   CommandResult { exit_code: 2, stderr: "tea-rent: {message}\n" }
-}
-
-test "the rates come from the old module" with scenarios {
-  with_example_ledger("", () => {
-    expect run_command("rates") == CommandResult {
-      stdout: """
-        Grade  Free days  Grace days  KES a sack-day
-        BP1            7          14  1.20 from age 0, 1.80 from age 30, 2.70 from age 60, 4.00 from age 90
-        PF1            7          14  1.20 from age 0, 1.80 from age 30, 2.70 from age 60, 4.00 from age 90
-        PD             7          14  1.00 from age 0, 1.50 from age 30, 2.25 from age 60, 3.40 from age 90
-        D1             7          14  1.00 from age 0, 1.50 from age 30, 2.25 from age 60, 3.40 from age 90
-        FNGS           7          14  0.80 from age 0, 1.25 from age 45, 2.00 from age 90
-        BMF            7          14  0.80 from age 0, 1.25 from age 45, 2.00 from age 90
-
-        """,
-    }
-  })
-}
-
-test "the example's statements" with scenarios {
-  with_example_ledger("", () => {
-    expect run_command("statements ledger.csv --through 2026-11-05")
-      == CommandResult { stdout: example_statements.utf8_lossy() }
-  })
-}
-
-test "a period includes both of its dates, and doesn't change the tea's age" with scenarios {
-  with_example_ledger("", () => {
-    expect run_command("statements ledger.csv --from 2026-11-01 --through 2026-11-02").stdout == """
-      Rent from 2026-11-01 through 2026-11-02, in KES
-
-      Statement for Baraka Blenders
-      Lot     From        Through     Sacks  Sack-days  Rate  Amount  Basis
-      K101-A  2026-11-01  2026-11-02     10         20  2.70   54.00  bought on resale
-      Free                                           0          0.00
-      Due                                           20         54.00
-
-      """
-  })
 }
 
 const overdrawn_lot = """
@@ -85,31 +38,6 @@ test "a stopped lot is on its owners' statements, with nothing charged" with sce
   })
 }
 
-test "input that can't be billed prints no statements" with scenarios {
-  with_example_ledger("2026-09-02,receive,N7,{Int.max_value()},Tinderet Estate,,PD", () => {
-    expect run_command("statements ledger.csv --through 2026-11-05")
-      == refused("the totals are too large to count")
-    expect run_command("statements absent --through 2026-11-05")
-      == refused("\"absent\": no such file or folder")
-    expect run_command("statements ledger.csv --from 2026-11-06 --through 2026-11-05") == refused(
-      "there are no days from 2026-11-06 through 2026-11-05, so check --from and --through"
-    )
-
-    write_file("empty", header)
-    expect run_command("statements empty --through 2026-11-05") == refused("the ledger has no rows")
-    write_file("typo", concat([example_ledger, "2026-10-01,collect,K110,1,Pwani Exports,,"]))
-    expect run_command("statements typo --through 2026-11-05")
-      == refused("typo: line 9: lot K110 was never received or divided off")
-  })
-}
-
-test "the example's comparison" with scenarios {
-  with_example_ledger("", () => {
-    expect run_command("compare ledger.csv --through 2026-11-05")
-      == CommandResult { stdout: example_comparison.utf8_lossy() }
-  })
-}
-
 test "a stopped lot is left out of both sides of the comparison" with scenarios {
   notice = "Lot N7 is left out of both: its stock doesn't add up.\n"
   with_example_ledger(overdrawn_lot, () => {
@@ -121,200 +49,12 @@ test "a stopped lot is left out of both sides of the comparison" with scenarios 
   })
 }
 
-test "an owner's lots are added up, apart for each role" with scenarios {
-  rows = """
-    2026-10-29,receive,P1,10,Pwani Exports,,PD
-    2026-10-28,receive,P2,1,Pwani Exports,,BMF
-    """
-  with_example_ledger(rows, () => {
-    printed = run_command("compare ledger.csv --through 2026-11-05").stdout
-    expect printed.lines()[4..10].map(line => line.words().list().join(" ")) == [
-      "Producers 852 1,019.60 852 1,019.60 0 0.00",
-      "Kericho Hills 840 1,008.00 840 1,008.00 0 0.00",
-      "Pwani Exports 12 11.60 12 11.60 0 0.00",
-      "Buyers 1,480 2,280.00 700 1,257.00 -780 -1,023.00",
-      "Baraka Blenders 0 0.00 260 513.00 +260 +513.00",
-      "Pwani Exports 1,480 2,280.00 440 744.00 -1,040 -1,536.00",
-    ]
-  })
-}
-
-test "a comparison that doesn't add up isn't printed" with scenarios {
-  Legacy.bill.answer_next([])
-  with_example_ledger("", () => {
-    expect run_command("compare ledger.csv --through 2026-11-05") == CommandResult {
-      exit_code: 3,
-      stderr: "tea-rent: can't explain the old module's bill to Kericho Hills for lot K101\n",
-    }
-  })
-}
-
-test "a rate card that makes no sense is reported" with scenarios {
-  Legacy.tariffs.answer_next(:malformed)
-  with_example_ledger("", () => {
-    outcome = run_command("statements ledger.csv --through 2026-11-05")
-    expect outcome.exit_code == 3 and outcome.stdout == ""
-    expect outcome.stderr.starts_with("tea-rent: the old module failed: each grade needs rates")
-  })
-}
-
-// The reports themselves are set beside the model in statements.tests and comparison.tests.
-test "a generated ledger has the model's period, exit code and faulty rows" (draw: Draw)
-    with scenarios {
-  season = draw.season()
-  expected = Model(season)
-  billed = bill_as_in(expected)
-  var options = " --through {model.date(expected.last_day)}"
-  if season.from is some(day) { options.add(" --from {model.date(day)}") }
-
-  with_ledger(expected.csv, () => {
-    outcome = run_command("statements ledger.csv{options}")
-    if expected.first_day > expected.last_day {
-      expect outcome.exit_code == 2 and outcome.stdout == ""
-      return
-    }
-
-    expect outcome.stdout == statements.report(billed)
-    expect outcome.exit_code == if expected.stopped_lots().is_empty() { 0 } else { 1 }
-    expect run_command("compare ledger.csv{options}")
-      == CommandResult { ..outcome, stdout: comparison.report(billed) }
-
-    complaints = outcome.stderr.lines().sorted()
-    expect complaints.size == expected.stopped_lots().size
-    for position, lot in expected.stopped_lots() {
-      fault = lot.fault else panic("the lot was stopped")
-      line = printed_number(complaints[position].words().get(7) else "")
-      expect complaints[position].starts_with("tea-rent: Lot {lot.number} isn't billed: on line")
-      expect expected.csv.lines()[line - 1] == fault.row.text
-      expect complaints[position].ends_with("holds {fault.held} on {model.date(fault.row.day)}.")
-    }
-  })
-}
-
 test "someone who collects from a lot that was never theirs is told that it's stopped"
     with scenarios {
   with_example_ledger("2026-10-01,collect,K101,1,Zanzibar Teas,,", () => {
     outcome = run_command("statements ledger.csv --through 2026-11-05")
     expect outcome.exit_code == 1
     expect outcome.stdout.contains("Statement for Zanzibar Teas\nLot K101, with any lots divided")
-  })
-}
-
-test "differences are listed even if they cancel out" with scenarios {
-  swap = header + """
-    2026-09-01,receive,A,5,Farm,,PD
-    2026-09-01,sell,A,5,Farm,Ann,
-    2026-09-01,sell,A,5,Ann,Bob,
-    2026-09-01,receive,B,5,Farm,,PD
-    2026-09-01,sell,B,5,Farm,Bob,
-    2026-09-01,sell,B,5,Bob,Ann,
-    """
-  with_example_ledger("", () => {
-    write_file("swap.csv", swap)
-    printed = run_command("compare swap.csv --through 2026-09-16").stdout
-    lines = printed.split_text("\n\n").list()[2].lines()
-    expect lines[2..].map(line => printed_cells(line).join("|")) == [
-      "Old bill|10|10.00",
-      "A|2026-09-15|2026-09-16|5|1.00|-|-10|-10.00|bought on resale, now charged to Bob",
-      "B|2026-09-15|2026-09-16|5|-|1.00|+10|+10.00|bought on resale, was charged to Bob",
-      "New bill|10|10.00",
-    ]
-  })
-}
-
-test "a very large lot is followed to the sack" with scenarios {
-  rows = "2026-11-05,receive,V1,5000000001,Vast,,PD\n2026-11-13,collect,V1,4999999999,Vast,,"
-  with_example_ledger(rows, () => {
-    lines = run_command("statements ledger.csv --through 2026-11-13").stdout.lines()
-    expect printed_cells(lines[lines.size - 1]) == ["Due", "5,000,000,003", "5,000,000,003.00"]
-  })
-}
-
-test "a mistyped year in a stopped lot doesn't lengthen anyone else's bill" with scenarios {
-  rows = """
-    2026-10-29,receive,P1,10,Zanzibar Teas,,PD
-    2062-09-02,receive,N7,20,Tinderet Estate,,PD
-    {each(2026, 2006)}-10-01,collect,N7,20,Tinderet Estate,,
-    """
-  with_example_ledger(rows, () => {
-    outcome = run_command("statements ledger.csv --through 2026-11-05")
-    lines = outcome.stdout.lines()
-    expect printed_cells(lines[lines.size - 1]) == ["Due", "10", "10.00"]
-    expect lines[0] == "Rent from 2026-09-01 through 2026-11-05, in KES"
-    expect outcome.exit_code == 1
-  })
-}
-
-const mistyped_collection = header + """
-  2026-09-01,receive,K1,10,Kericho Hills,,BP1
-  2026-09-19,collect,K1,5,Kericho Hills,,
-  2026-09-01,receive,K2,10,Nandi,,PD
-  2062-09-19,collect,K2,10,Nandi,,
-  """
-
-test "nothing is billed without --through" with scenarios {
-  command = each("statements", "compare")
-  options = each("", " --from 2026-09-01")
-  with_ledger(mistyped_collection, () => {
-    outcome = run_command("{command} ledger.csv{options}")
-    expect outcome.exit_code == 2 and outcome.stdout == ""
-    expect outcome.stderr.contains("--through")
-  })
-}
-
-test "a mistyped year that still adds up is billed no further than --through" with scenarios {
-  with_ledger(mistyped_collection, () => {
-    expect run_command("statements ledger.csv --through 2026-09-30") == CommandResult {
-      stdout: """
-        Rent from 2026-09-01 through 2026-09-30, in KES
-
-        Statement for Kericho Hills
-        Lot   From        Through     Sacks  Sack-days  Rate  Amount  Basis
-        K1    2026-09-01  2026-09-07     10         70  free    0.00  before auction
-        K1    2026-09-08  2026-09-18     10        110  1.20  132.00  before auction
-        K1    2026-09-19  2026-09-30      5         60  1.20   72.00  before auction
-        Free                                        70          0.00
-        Due                                        170        204.00
-
-        Statement for Nandi
-        Lot   From        Through     Sacks  Sack-days  Rate  Amount  Basis
-        K2    2026-09-01  2026-09-07     10         70  free    0.00  before auction
-        K2    2026-09-08  2026-09-30     10        230  1.00  230.00  before auction
-        Free                                        70          0.00
-        Due                                        230        230.00
-
-        """,
-    }
-  })
-}
-
-// Returns the lines of a report that charge, or explain a charge, for any lot but K0 and its parts.
-fn lines_for_other_lots(report: Str) -> List<List<Text>> {
-  report.lines()
-    .filter(line => line.starts_with("K") and not line.starts_with("K0"))
-    .map(line => printed_cells(line))
-}
-
-test "no date in one lot changes what's charged for another" (
-  draw: Draw,
-  position: Size,
-  mistyped: model.Date,
-  is_decades_out: Bool,
-) with scenarios {
-  season = draw.season()
-  expected = Model(season)
-  row = expected.lots[0].rows[position % expected.lots[0].rows.size]
-  day = if is_decades_out { mistyped * 365 } else { mistyped }
-  retyped = row.text.replace(model.date(row.day), model.date(day))
-  var options = " --through {model.date(expected.last_day)}"
-  if season.from is some(from) { options.add(" --from {model.date(from)}") }
-
-  with_ledger(expected.csv, () => {
-    write_file("retyped.csv", expected.csv.replace(row.text, retyped))
-    for command in ["statements", "compare"] {
-      expect lines_for_other_lots(run_command("{command} retyped.csv{options}").stdout)
-        == lines_for_other_lots(run_command("{command} ledger.csv{options}").stdout)
-    }
   })
 }
 

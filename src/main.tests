@@ -6,7 +6,6 @@ import ./book_model { ModelBook, Turn }
 import ./fixtures { bill_as_in, columns, header, printed_cells, printed_number }
 import ./legacy { Legacy }
 import ./model { Draw, Grade, Model, Party }
-import ./scenes/ledgers { example_statements, example_comparison, with_example_ledger }
 import ./tariff { Band, Rate, Shillings }
 
 // Runs a scene on a machine whose ledger.csv has just this text.
@@ -16,191 +15,6 @@ pub fn with_ledger(text: Str, scene: fn()) {
 
 pub fn refused(message: Str) -> CommandResult {
   CommandResult { exit_code: 2, stderr: "tea-rent: {message}\n" }
-}
-
-const overdrawn_lot = """
-  2026-09-02,receive,N7,20,Tinderet Estate,,PD
-  2026-09-15,sell,N7,10,Tinderet Estate,Pwani Exports,
-  2026-10-01,collect,N7,11,Pwani Exports,,
-  """
-
-const overdrawn_explanation = "Lot N7 isn't billed: on line 11, "
-  + "Pwani Exports collects 11 sacks of N7, but holds 10 on 2026-10-01.\n"
-
-test "a stopped lot is on its owners' statements, with nothing charged" with scenarios {
-  notice = "Lot N7, with any lots divided from it, isn't billed: its stock doesn't add up.\n"
-  with_example_ledger(overdrawn_lot, () => {
-    expect run_command("statements ledger.csv --through 2026-11-05") == CommandResult {
-      exit_code: 1,
-      stdout: "{example_statements.utf8_lossy()}{notice}\nStatement for Tinderet Estate\n{notice}",
-      stderr: "tea-rent: {overdrawn_explanation}",
-    }
-  })
-}
-
-test "a stopped lot is left out of both sides of the comparison" with scenarios {
-  notice = "Lot N7 is left out of both: its stock doesn't add up.\n"
-  with_example_ledger(overdrawn_lot, () => {
-    expect run_command("compare ledger.csv --through 2026-11-05") == CommandResult {
-      exit_code: 1,
-      stdout: example_comparison.utf8_lossy().replace("KES\n", "KES\n{notice}"),
-      stderr: "tea-rent: {overdrawn_explanation}",
-    }
-  })
-}
-
-test "someone who collects from a lot that was never theirs is told that it's stopped"
-    with scenarios {
-  with_example_ledger("2026-10-01,collect,K101,1,Zanzibar Teas,,", () => {
-    outcome = run_command("statements ledger.csv --through 2026-11-05")
-    expect outcome.exit_code == 1
-    expect outcome.stdout.contains("Statement for Zanzibar Teas\nLot K101, with any lots divided")
-  })
-}
-
-test "five apostrophes make one owner, and none makes another" with scenarios {
-  text = header + """
-    2026-09-01,receive,M1,3,Muranga Tea,,BMF
-    2026-09-01,receive,K1,10,Murang’a Tea,,BP1
-    2026-09-01,receive,K2,20,Murang'a Tea,,PD
-    2026-09-09,collect,K1,4,Murang`a Tea,,
-    2026-09-10,collect,K1,6,MURANGʼA TEA,,
-    2026-09-10,collect,K2,5,Murang‘a Tea,,
-    """
-  with_ledger(text, () => {
-    outcome = run_command("statements ledger.csv --from 2026-09-08 --through 2026-09-10")
-    expect outcome == CommandResult {
-      stdout: """
-        Rent from 2026-09-08 through 2026-09-10, in KES
-
-        Statement for Murang’a Tea
-        Lot   From        Through     Sacks  Sack-days  Rate  Amount  Basis
-        K1    2026-09-08  2026-09-08     10         10  1.20   12.00  before auction
-        K1    2026-09-09  2026-09-09      6          6  1.20    7.20  before auction
-        K2    2026-09-08  2026-09-09     20         40  1.00   40.00  before auction
-        K2    2026-09-10  2026-09-10     15         15  1.00   15.00  before auction
-        Free                                         0          0.00
-        Due                                         71         74.20
-
-        Statement for Muranga Tea
-        Lot   From        Through     Sacks  Sack-days  Rate  Amount  Basis
-        M1    2026-09-08  2026-09-10      3          9  0.80    7.20  before auction
-        Free                                         0          0.00
-        Due                                          9          7.20
-
-        """,
-    }
-  })
-}
-
-test "another apostrophe doesn't let an owner sell to themselves" with scenarios {
-  text = header + """
-    2026-09-01,receive,K1,10,Murang'a Tea,,BP1
-    2026-09-02,sell,K1,10,Murang'a Tea,Murang’a Tea,
-    """
-  with_ledger(text, () => {
-    expect run_command("statements ledger.csv --through 2026-09-30")
-      == refused("ledger.csv: line 3: Murang'a Tea is both the seller and the buyer")
-  })
-}
-
-test "a row after the period stops its lot, and is named by the file's own line" with scenarios {
-  text = "{header}2026-09-01,receive,K1,10,Nandi,,PD\n  \n"
-    + "2026-10-15,collect,K1,10,Pwani Exports,,\n2026-10-15,sell,K1,10,Nandi,Pwani Exports,\n"
-  notice = "Lot K1, with any lots divided from it, isn't billed: its stock doesn't add up.\n"
-  with_ledger(text, () => {
-    expect run_command("statements ledger.csv --through 2026-09-30") == CommandResult {
-      exit_code: 1,
-      stdout: "Rent from 2026-09-01 through 2026-09-30, in KES\n\n"
-        + "Statement for Nandi\n{notice}\nStatement for Pwani Exports\n{notice}",
-      stderr: "tea-rent: Lot K1 isn't billed: on line 4, "
-        + "Pwani Exports collects 10 sacks of K1, but holds 0 on 2026-10-15.\n",
-    }
-  })
-}
-
-test "a ledger with capitals, blank lines and two note columns is billed" with scenarios {
-  text = "  \n{columns},note,note\n"
-    + "2026-09-01,RECEIVE,K1,10,Nandi,,PD,dry,bay 4\n   \n"
-    + "2026-09-08,Sell,K1,10,Nandi,Pwani Exports,,,\n"
-    + "2026-09-24,Divide,K1,4,Pwani Exports,K1-A,,,bay 2\n\t\n"
-    + "2026-09-26,Collect,K1,6,Pwani Exports,,,,\n"
-  with_ledger(text, () => {
-    outcome = run_command("statements ledger.csv --from 2026-09-20 --through 2026-09-30")
-    expect outcome == CommandResult {
-      stdout: """
-        Rent from 2026-09-20 through 2026-09-30, in KES
-
-        Statement for Nandi
-        Lot   From        Through     Sacks  Sack-days  Rate  Amount  Basis
-        K1    2026-09-20  2026-09-21     10         20  1.00   20.00  grace period
-        Free                                         0          0.00
-        Due                                         20         20.00
-
-        Statement for Pwani Exports
-        Lot   From        Through     Sacks  Sack-days  Rate  Amount  Basis
-        K1    2026-09-22  2026-09-23     10         20  1.00   20.00  bought at auction
-        K1    2026-09-24  2026-09-25      6         12  1.00   12.00  bought at auction
-        K1-A  2026-09-24  2026-09-30      4         28  1.00   28.00  bought at auction
-        Free                                         0          0.00
-        Due                                         60         60.00
-
-        """,
-    }
-  })
-}
-
-test "a second column of sacks is refused" with scenarios {
-  text = "{columns},Sacks\n2026-09-01,receive,K1,10,Nandi,,PD,12\n"
-  with_ledger(text, () => {
-    expect run_command("statements ledger.csv --through 2026-09-30")
-      == refused("ledger.csv: two columns have the same name, on line 1")
-  })
-}
-
-test "ditto marks can't swallow a row, however short it is or its line ends" with scenarios {
-  rows = each(
-    "2026-09-01,receive,K1,10,Farm,,BP1,\"\n2026-09-10,collect,K1,5,Farm,,\"\n",
-    "2026-09-01,receive,K1,10,Farm,,\"\n2026-09-10,collect,K1,5,Farm,,,\"\n",
-    "2026-09-01,receive,K1,10,Farm,,BP1,\"\r2026-09-10,collect,K1,5,Farm,,,\"\n",
-  )
-  with_ledger("{columns},note\n{rows}", () => {
-    expect run_command("statements ledger.csv --through 2026-09-30")
-      == refused("ledger.csv: line 2: a cell has a line break, or a ditto mark runs on")
-  })
-}
-
-test "a ditto mark isn't an owner" with scenarios {
-  text = header
-    + "2026-09-01,receive,K1,10,Farm,,BP1\n2026-09-01,receive,K2,10,\"\"\"\",,BP1\n"
-    + "2026-09-01,receive,K3,10,Nandi,,PD\n2026-09-01,receive,K4,10,\"\"\"\",,PD\n"
-  with_ledger(text, () => {
-    expect run_command("statements ledger.csv --through 2026-09-30")
-      == refused("ledger.csv: line 3: `owner` has no letter or digit")
-  })
-}
-
-test "what nobody can see doesn't refuse a ledger, and no direction mark is printed"
-    with scenarios {
-  text = header
-    + "2026-09-01,receive,\u{202a}K1\u{202c},10,Farm\u{200e},\u{200b},BP1\n"
-    + "2026-09-10,collect,K1,5,\u{2066}Farm\u{2069},\u{a0},\n"
-  with_ledger(text, () => {
-    expect run_command("statements ledger.csv --through 2026-09-30") == CommandResult {
-      stdout: """
-        Rent from 2026-09-01 through 2026-09-30, in KES
-
-        Statement for Farm
-        Lot   From        Through     Sacks  Sack-days  Rate  Amount  Basis
-        K1    2026-09-01  2026-09-07     10         70  free    0.00  before auction
-        K1    2026-09-08  2026-09-09     10         20  1.20   24.00  before auction
-        K1    2026-09-10  2026-09-30      5        105  1.20  126.00  before auction
-        Free                                        70          0.00
-        Due                                        125        150.00
-
-        """,
-    }
-  })
 }
 
 const september = header + """

@@ -22,6 +22,14 @@ test "a file that isn't an intact book is refused, and is left as it is" with sc
   })
 }
 
+test "a ledger that's given as the book is refused" with scenarios {
+  with_ledger(september, () => {
+    write_file("september.csv", september)
+    expect run_command("invoice ledger.csv --book september.csv --through 2026-10-31")
+      == refused("september.csv isn't an intact book of invoices")
+  })
+}
+
 test "a run that can't save prints nothing, and uses no numbers" with scenarios {
   after_september(() => {
     before = read_file_bytes("book")

@@ -41,6 +41,43 @@ test "the example's statements" with scenarios {
   })
 }
 
+test "sacks that a producer bought back are sold first, with no new grace" with scenarios {
+  text = header + """
+    2026-09-01,receive,K1,10,Farm,,PD
+    2026-09-02,sell,K1,4,Farm,Ann,
+    2026-09-18,sell,K1,4,Ann,Farm,
+    2026-09-20,sell,K1,6,Farm,Bob,
+    """
+  with_ledger(text, () => {
+    outcome = run_command("statements ledger.csv --from 2026-09-18 --through 2026-10-05")
+    expect outcome == CommandResult {
+      stdout: """
+        Rent from 2026-09-18 through 2026-10-05, in KES
+
+        Statement for Bob
+        Lot   From        Through     Sacks  Sack-days  Rate  Amount  Basis
+        K1    2026-09-20  2026-09-30      4         44  1.00   44.00  bought on resale
+        K1    2026-10-01  2026-10-05      4         20  1.50   30.00  bought on resale
+        K1    2026-10-04  2026-10-05      2          4  1.50    6.00  bought at auction
+        Free                                         0          0.00
+        Due                                         68         80.00
+
+        Statement for Farm
+        Lot   From        Through     Sacks  Sack-days  Rate  Amount  Basis
+        K1    2026-09-18  2026-09-19      4          8  1.00    8.00  bought on resale
+        K1    2026-09-18  2026-09-19      6         12  1.00   12.00  before auction
+        K1    2026-09-20  2026-09-30      4         44  1.00   44.00  before auction
+        K1    2026-09-20  2026-09-30      2         22  1.00   22.00  grace period
+        K1    2026-10-01  2026-10-03      2          6  1.50    9.00  grace period
+        K1    2026-10-01  2026-10-05      4         20  1.50   30.00  before auction
+        Free                                         0          0.00
+        Due                                        112        125.00
+
+        """,
+    }
+  })
+}
+
 test "a very large lot is followed to the sack" with scenarios {
   rows = "2026-11-05,receive,V1,5000000001,Vast,,PD\n2026-11-13,collect,V1,4999999999,Vast,,"
   with_example_ledger(rows, () => {

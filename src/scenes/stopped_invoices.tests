@@ -1,6 +1,9 @@
 // Which invoiced lines stand while a lot is stopped, as lots are renumbered and divisions move.
 import server/scenarios { CommandResult, run_command }
-import ../main { brief, expect_only_stops, first_run, invoice_through, nothing, with_ledger }
+import ../fixtures { header }
+import ../main {
+  brief, expect_only_stops, first_run, invoice_through, nothing, refused, with_ledger,
+}
 import ./ledgers {
   collecting, dividing, stopping, three_lots, three_lots_with_k101_and_d1_moved, two_lots,
 }
@@ -84,6 +87,68 @@ test "a stopped lot stands for the buyer of a division only while its rows name 
       "A1 2026-09-23 2026-09-30 -4 -32 1.00 -32.00 correction",
       "Due -32 -32.00",
     ]
+  })
+}
+
+test "a buyer whom a stopped lot no longer names is credited, and charged once it's put right"
+    with scenarios {
+  receipts = "2026-09-01,receive,K1,10,Nandi,,PD\n2026-09-01,receive,M7,10,Farm,,BP1\n"
+  regraded_receipts = receipts.replace("10,Farm,,BP1", "12,Farm,,PD")
+  sale = dividing("K1") + "2026-09-09,sell,A1,4,Nandi,Bob,\n"
+  with_ledger(header + receipts + sale, () => {
+    expect run_command(first_run) == CommandResult {
+      stdout: """
+        Invoice 1 for Bob, through 2026-09-30, in KES
+        Lot  From        Through     Sacks  Sack-days  Rate  Amount  Basis
+        A1   2026-09-23  2026-09-30      4         32  1.00   32.00  bought at auction
+        Due                                        32         32.00
+
+        Invoice 2 for Farm, through 2026-09-30, in KES
+        Lot  From        Through     Sacks  Sack-days  Rate  Amount  Basis
+        M7   2026-09-08  2026-09-30     10        230  1.20  276.00  before auction
+        Due                                       230        276.00
+
+        Invoice 3 for Nandi, through 2026-09-30, in KES
+        Lot  From        Through     Sacks  Sack-days  Rate  Amount  Basis
+        K1   2026-09-08  2026-09-08     10         10  1.00   10.00  before auction
+        K1   2026-09-09  2026-09-30      6        132  1.00  132.00  before auction
+        A1   2026-09-09  2026-09-22      4         56  1.00   56.00  grace period
+        Due                                       198        198.00
+
+        """,
+    }
+
+    outcome = invoice_through("2026-09-30", header + regraded_receipts + stopping("K1"))
+    expect outcome == CommandResult {
+      exit_code: 1,
+      stdout: """
+        Invoice 4 for Bob, through 2026-09-30, in KES
+        Lot  From        Through     Sacks  Sack-days  Rate  Amount  Basis
+        A1   2026-09-23  2026-09-30     -4        -32  1.00  -32.00  correction
+        Due                                       -32        -32.00
+
+        Invoice 5 for Farm, through 2026-09-30, in KES
+        Lot  From        Through     Sacks  Sack-days  Rate   Amount  Basis
+        M7   2026-09-08  2026-09-30     12        276  1.00   276.00  correction
+        M7   2026-09-08  2026-09-30    -10       -230  1.20  -276.00  correction
+        Due                                        46           0.00
+
+        """,
+      stderr: "tea-rent: Lot K1 isn't billed: on line 4, "
+        + "Nandi collects 11 sacks of K1, but holds 10 on 2026-09-10.\n",
+    }
+
+    expect invoice_through("2026-09-30", header + regraded_receipts + sale) == CommandResult {
+      stdout: """
+        Invoice 6 for Bob, through 2026-09-30, in KES
+        Lot  From        Through     Sacks  Sack-days  Rate  Amount  Basis
+        A1   2026-09-23  2026-09-30      4         32  1.00   32.00  correction
+        Due                                        32         32.00
+
+        """,
+    }
+
+    expect run_command("reprint book 7") == refused("there's no invoice 7, as book has 6 invoices")
   })
 }
 

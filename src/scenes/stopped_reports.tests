@@ -58,3 +58,52 @@ test "a row after the period stops its lot, and is named by the file's own line"
     }
   })
 }
+
+test "the lots beside a stopped one are compared, and their differences explained" with scenarios {
+  text = header + """
+    2026-09-01,receive,K1,10,Farm,,BP1
+    2026-09-01,receive,N7,5,Nandi,,PD
+    2026-09-10,sell,K1,10,Farm,Ann,
+    2026-09-20,collect,N7,6,Nandi,,
+    2026-09-28,collect,K1,4,Ann,,
+    2026-10-05,sell,K1,2,Ann,Bob,
+    """
+  with_ledger(text, () => {
+    expect run_command("compare ledger.csv --through 2026-10-12") == CommandResult {
+      exit_code: 1,
+      stdout: """
+        Old and new rent from 2026-09-01 through 2026-10-12, in KES
+        Lot N7 is left out of both: its stock doesn't add up.
+
+                         Old     Old        New     New  Change in   Change
+                   sack-days    rent  sack-days    rent  sack-days  in rent
+        Producers        160  192.00        160  192.00          0     0.00
+          Farm           160  192.00        160  192.00          0     0.00
+        Buyers           190  246.00        130  199.20        -60   -46.80
+          Ann            190  246.00        114  170.40        -76   -75.60
+          Bob              0    0.00         16   28.80        +16   +28.80
+        Everyone         350  438.00        290  391.20        -60   -46.80
+
+        Differences for Ann, as a buyer
+        Lot       From        Through     Sacks  Old rate  New rate  Sack-days    Rent  Reason
+        Old bill                                                           190  246.00
+        K1        2026-09-28  2026-10-09      4      1.20         -        -48  -57.60  already collected
+        K1        2026-10-01  2026-10-04      6      1.20      1.80          0  +14.40  24 sack-days aged from arrival, not from the sale
+        K1        2026-10-05  2026-10-09      4      1.20      1.80          0  +12.00  20 sack-days aged from arrival, not from the sale
+        K1        2026-10-05  2026-10-09      2      1.20         -        -10  -12.00  bought on resale, now charged to Bob
+        K1        2026-10-10  2026-10-12      2      1.80         -         -6  -10.80  bought on resale, now charged to Bob
+        K1        2026-10-10  2026-10-12      4      1.80         -        -12  -21.60  already collected
+        New bill                                                           114  170.40
+
+        Differences for Bob, as a buyer
+        Lot       From        Through     Sacks  Old rate  New rate  Sack-days    Rent  Reason
+        Old bill                                                             0    0.00
+        K1        2026-10-05  2026-10-12      2         -      1.80        +16  +28.80  bought on resale, was charged to Ann
+        New bill                                                            16   28.80
+
+        """,
+      stderr: "tea-rent: Lot N7 isn't billed: on line 5, "
+        + "Nandi collects 6 sacks of N7, but holds 5 on 2026-09-20.\n",
+    }
+  })
+}

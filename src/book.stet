@@ -5,21 +5,18 @@ import ./charges { Line }
 import ./coverage { Coverage }
 import ./days { Boundary, Day }
 import ./draft { Draft }
+import ./origins { Account, Origins }
 import ./tariff { Tariff }
 
 // The text is kept whole, so that no later change to the layout can alter a copy.
 pub data Invoice { number: Int, lines: List<Line>, text: Text }
 
-// One owner's invoiced lines for one lot number.
-pub data Account { owner: Text, lot: Text }
-
-// `origins` gives the received lot that each lot number was last billed with. Where that has
-// changed since an account's last invoice, `moved_from` gives the lot that it was invoiced with.
+// The last two fields are the parts of its Origins, which its file keeps side by side.
 pub type Book {
   pub readonly coverage: Coverage,
   pub readonly invoices: List<Invoice> = [],
-  pub readonly origins: Map<Text, Text> = Map(),
-  pub readonly moved_from: Map<Account, Text> = Map(),
+  billed_with: Map<Text, Text> = Map(),
+  moved_from: Map<Account, Text> = Map(),
 }
   // No number is skipped or used twice.
   claim every at, invoice in @invoices { invoice.number == at + 1 }
@@ -28,7 +25,10 @@ pub type Book {
   // Nor does the tariff that a day has for a grade.
   claim every method { @coverage.keeps_tariffs_of((old self).coverage) }
 
-Book is Bytes { is_saved = true }
+Book is Bytes {
+  is_saved = true
+  billed_with as "origins"
+}
 
 pub fn Book.new(first_day: Day) -> Book { Book { coverage: Coverage(first_day) } }
 
@@ -36,13 +36,11 @@ pub fn Book.cover(edit self, end: Boundary, card: Map<Text, Tariff>) {
   @coverage.add_run(end, card)
 }
 
-pub fn Book.set_origins(
-  edit self,
-  take origins: Map<Text, Text>,
-  take moved_from: Map<Account, Text>,
-) {
-  @origins = origins
-  @moved_from = moved_from
+pub fn Book.origins(self) -> Origins { Origins(@billed_with, @moved_from) }
+
+pub fn Book.remember(edit self, take latest: Origins) {
+  @billed_with = latest.billed_with
+  @moved_from = latest.moved_from
 }
 
 // Gives a draft the next number, and returns the text to send.

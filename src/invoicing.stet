@@ -1,7 +1,7 @@
 // Works out one run's invoices from the book and the ledger.
 import time
 import ./billing { Billing, Stopped }
-import ./book { Account, Book }
+import ./book { Book }
 import ./charges { Charge, Line }
 import ./coverage { Coverage }
 import ./days { Span }
@@ -62,44 +62,6 @@ fn due_lines(billed: Billing, covered: Coverage) -> List<Line> {
   }
 
   lines
-}
-
-// Returns the book's `origins` and `moved_from`, brought up to date by the lots that are billed
-// now.
-fn latest_origins(
-  kept: Book,
-  billed: Billing,
-  invoiced: [Line],
-  edit spellings: Spellings,
-) -> (Map<Text, Text>, Map<Account, Text>) {
-  edit owners = spellings.owners
-  edit numbers = spellings.numbers
-  var origins = Map.of_pairs(kept.origins.map((number, origin) => {
-    (numbers.add(number), numbers.add(origin))
-  }))
-
-  var moved_from = Map.of_pairs(kept.moved_from.map((account, origin) => {
-    (
-      Account { owner: owners.add(account.owner), lot: numbers.add(account.lot) },
-      numbers.add(origin),
-    )
-  }))
-
-  var replaced = Map<Text, Text>()
-  for bill in billed.bills {
-    received = bill.lot.receipt.lot
-    for number in bill.lot.numbers() {
-      edit origin = origins.get_or_insert(number, received)
-      if origin != received { replaced[number] = replace(edit origin, received) }
-    }
-  }
-
-  for line in invoiced {
-    origin = replaced.get(line.charge.lot) else continue
-    _ = moved_from.get_or_insert(Account { owner: line.charge.owner, lot: line.charge.lot }, origin)
-  }
-
-  (origins, moved_from)
 }
 
 // These are the statements' charged lines, in the statements' order.
@@ -171,12 +133,20 @@ pub fn prepare(
 
   var spellings = Spellings(entries.lots, billed)
   invoiced = invoiced_lines(kept, edit spellings)
-  (origins, moved_from) = latest_origins(kept, billed, invoiced, edit spellings)
-  held = Holds(billed, origins, moved_from, edit spellings.numbers)
+  var origins = kept.origins().respelled(edit spellings.owners, edit spellings.numbers)
+  origins.record_bills(billed.bills, invoiced)
+  held = Holds(billed, edit spellings.numbers)
 
-  corrections = charges.corrections(due_lines(billed, kept.coverage), held.to_correct(invoiced))
+  corrections =
+    charges.corrections(due_lines(billed, kept.coverage), held.to_correct(invoiced, origins))
   items = corrections.map(line => Item { line }) + new_items(billed)
   drafts = to_issue(by_owner(items, through), kept.coverage.has_one_card())
-  kept.set_origins(origins, held.moves_left(Set.of(drafts.map(unnumbered => unnumbered.owner))))
+
+  owners = Set.of(drafts.map(unnumbered => unnumbered.owner))
+  origins.record_invoices(
+    owners,
+    (account, known) => held.is_held(account.owner, account.lot, known),
+  )
+  kept.remember(origins)
   Prepared { drafts, stopped: billed.stopped }
 }

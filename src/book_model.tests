@@ -115,7 +115,7 @@ fn ModelBook.passes_over(self, party: Party, added: Map<Cell, Int>) -> Bool {
   cards.size > 1 or own.sum(cell => added[cell]) == 0
 }
 
-// Whether a stop holds what was invoiced for a cell.
+// Whether a stop leaves standing what was invoiced for a cell.
 fn ModelBook.stands(self, cell: Cell, sound: [ModelLot], stopped: [ModelLot]) -> Bool {
   if sound.any(lot => lot.has_number(cell.lot)) { return false }
   if sound.any(lot => lot.number == @invoiced_with.get((cell.payer, cell.lot))) { return false }

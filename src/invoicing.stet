@@ -2,51 +2,19 @@
 import time
 import ./billing { Billing, Stopped }
 import ./book { Book }
-import ./charges { Charge, Line }
+import ./charges { Line }
 import ./coverage { Coverage }
 import ./days { Span }
 import ./draft { Draft, Item }
-import ./holds { Holds }
 import ./ledger { Ledger }
-import ./lot { Lot }
-import ./names { Names }
+import ./names
 import ./rent
+import ./spellings { Spellings, as_in_stopped_rows }
+import ./stops { Stops }
 import ./tally { Unit }
 import ./tariff { Tariff }
 
 pub data Prepared { drafts: List<Draft>, stopped: List<Stopped> }
-
-// A name keeps the spelling that it was first added with, so the ledger's go in first.
-data Spellings { owners: Names = Names.new(), numbers: Names = Names.new() }
-
-fn Spellings.new(lots: [Lot], billed: Billing) -> Spellings {
-  var spellings = Spellings {}
-  for received in lots {
-    for owner in received.owners() { _ = spellings.owners.add(owner) }
-  }
-
-  // A stopped lot mustn't respell a number for an owner whom it doesn't name.
-  for bill in billed.bills {
-    for number in bill.lot.numbers() { _ = spellings.numbers.add(number) }
-  }
-
-  spellings
-}
-
-// Returns every line in the book. It starts with the latest invoice, so a name that the ledger no
-// longer has is spelled as it was last invoiced.
-fn invoiced_lines(kept: Book, edit spellings: Spellings) -> List<Line> {
-  var lines = List<Line>()
-  for invoice in reverse kept.invoices {
-    for line in invoice.lines {
-      owner = spellings.owners.add(line.charge.owner)
-      number = spellings.numbers.add(line.charge.lot)
-      lines.push(Line { ..line, charge: Charge { owner, lot: number, rate: line.charge.rate } })
-    }
-  }
-
-  lines
-}
 
 // Returns what the billed lots should have been charged before the new days, on each day's own
 // card.
@@ -101,7 +69,7 @@ fn to_issue(take drafts: List<Draft>, has_one_card: Bool) -> List<Draft> {
     })
   }
 
-  // No rent or credit is held back. With one rate card, no sack-day is either.
+  // No rent or credit is put off. With one rate card, no sack-day is either.
   claim if succeeds {
     every unnumbered in old drafts, unit: Unit {
       if has_one_card or unit == :cents { result.has(unnumbered) or unnumbered.cost(unit) == 0 }
@@ -131,21 +99,21 @@ pub fn prepare(
   // This comes first, since a grade may be on no card but this run's.
   kept.cover(new_days.end, card)
 
-  var spellings = Spellings(entries.lots, billed)
-  invoiced = invoiced_lines(kept, edit spellings)
+  var spellings = Spellings(entries.lots, billed.bills)
+  invoiced = spellings.invoiced_lines(kept)
   var origins = kept.origins().respelled(edit spellings.owners, edit spellings.numbers)
   origins.record_bills(billed.bills, invoiced)
-  held = Holds(billed, edit spellings.numbers)
+  stops = Stops(billed, edit spellings.numbers)
 
-  corrections =
-    charges.corrections(due_lines(billed, kept.coverage), held.to_correct(invoiced, origins))
+  to_correct = as_in_stopped_rows(stops.lines_to_correct(invoiced, origins), stops)
+  corrections = charges.corrections(due_lines(billed, kept.coverage), to_correct)
   items = corrections.map(line => Item { line }) + new_items(billed)
   drafts = to_issue(by_owner(items, through), kept.coverage.has_one_card())
 
   owners = Set.of(drafts.map(unnumbered => unnumbered.owner))
   origins.record_invoices(
     owners,
-    (account, known) => held.is_held(account.owner, account.lot, known),
+    (account, known) => stops.let_stand(account.owner, account.lot, known),
   )
   kept.remember(origins)
   Prepared { drafts, stopped: billed.stopped }

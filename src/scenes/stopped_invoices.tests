@@ -168,7 +168,8 @@ test "a division stands with its lot's mended number, but the old number is cred
   })
 }
 
-test "someone else's stopped lot doesn't hold what was invoiced under its number" with scenarios {
+test "someone else's stopped lot doesn't leave standing what was invoiced under its number"
+    with scenarios {
   is_mended_first = each(true, false)
   after_three_lots(() => {
     if is_mended_first {

@@ -1,6 +1,8 @@
 import random
 import ./fixtures { columns, header, leaf_tariff }
+import ./lot { Receipt }
 import ./model { Draw, Grade, Model }
+import ./rows { InvalidLedger }
 
 const opening = "{header}1970-01-01,receive,K1,40,Farm,,BP1\n"
 

@@ -9,6 +9,7 @@ import ./book { Book }
 import ./comparison
 import ./days { Span }
 import ./differences
+import ./first_day { first_day }
 import ./invoicing
 import ./ledger { Ledger }
 import ./legacy
@@ -82,7 +83,7 @@ spec fn Period.is_met_by(self, span: Span, lots: [Lot]) -> Bool {
 fn Period.span(self, entries: Ledger) -> Span {
   claim if succeeds { @is_met_by(result, entries.lots) }
 
-  earliest = entries.first_day() else fail invalid_input("the ledger has no rows")
+  earliest = first_day(entries) else fail invalid_input("the ledger has no rows")
   prove every received in entries.lots { received.has_row_on(received.receipt.day) }
   first = @from?.day_number() else earliest
   last = @through.day_number()

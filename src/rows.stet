@@ -39,6 +39,8 @@ pub fn invalid(line: Int, problem: Str) -> InvalidLedger {
 // that, and by the line where it starts, whatever else is wrong with it.
 fn next_row(edit reader: csv.Reader) -> Bool {
   has_row = reader.next() catch e {
+    // `reader.line` is where the row starts, and `e.line` is where the reader found the fault. It
+    // can only have reached a later line through a line break inside a quoted cell.
     if e.line > reader.line or has_line_break(reader.row) { fail runs_on(reader.line) }
     fail e
   }
@@ -55,34 +57,51 @@ fn runs_on(line: Int) -> InvalidLedger {
 
 const blanks = ascii_set(" \t")
 
-// The CSV reader skips only lines that are quite empty. Blank ones are emptied and not removed, so
-// that the others keep their numbers.
-fn with_blank_lines_emptied(text: Str) -> Text {
-  text.trim_prefix("\u{feff}")
-    .split('\n')
-    .map(line => if line.trim_suffix("\r").trim_chars(blanks).is_empty() { "" } else { line })
-    .join("\n")
+fn is_blank_line(line: Str) -> Bool { line.trim_suffix("\r").trim_chars(blanks).is_empty() }
+
+// Returns a reader that's at the header, which is the first row that isn't a blank line.
+fn find_header(text: Str, lines: [Str]) -> csv.Reader? {
+  var reader = csv.reader(text, ',')
+  loop {
+    has_row = next_row(edit reader) catch e {
+      // The reader refuses a last line that ends in a lone CR, even if it's blank.
+      if is_blank_line(lines[reader.line - 1]) { return none }
+      fail e
+    }
+
+    if not has_row { return none }
+    if not is_blank_line(lines[reader.line - 1]) { return reader }
+  }
 }
 
-// The CSV reader refuses any repeated heading. So the header is written again, with the real
-// headings as Row spells them and each ignored one replaced by its position.
-fn with_plain_header(text: Str) -> Text {
-  var header = csv.reader(text, ','), headings = List<Text>()
-  if not next_row(edit header) { return text }
+// The CSV reader refuses any repeated heading. So the real ones are spelled as Row spells them, and
+// each ignored one is replaced by its position.
+fn plain_header(cells: [Text]) -> Text {
   columns = csv.column_names<Row>()
-  for position, cell in header.row {
+  var headings = List<Text>()
+  for position, cell in cells {
     heading = cell.trim().lower_ascii()
     headings.push(if columns.has(heading) { heading } else { "{position}" })
   }
 
-  var lines = text.split('\n').list()
-  lines[header.line - 1] = headings.join(",")
+  headings.join(",")
+}
+
+// Returns the text as the CSV reader needs it, with a plain header. That reader skips only lines
+// that are quite empty, so blank ones are emptied. They aren't removed, so that the others keep
+// their numbers.
+fn tidied(file: Str) -> Text {
+  text = file.trim_prefix("\u{feff}")
+  var lines = text.split('\n').map(line => if is_blank_line(line) { "" } else { line })
+  header = find_header(text, lines) else return lines.join("\n")
+  headings = plain_header(header.row)
+  lines[header.line - 1] = headings
   lines.join("\n")
 }
 
 fn read_rows(text: Str, handle: fn(Row, Int) fails InvalidLedger) {
-  tidied = with_plain_header(with_blank_lines_emptied(text))
-  var reader = csv.named_reader(tidied, ',')
+  tidy_text = tidied(text)
+  var reader = csv.named_reader(tidy_text, ',')
   for column in csv.column_names<Row>() {
     if not reader.names.has(column) {
       fail invalid(reader.line, "the header has no `{column}` column")

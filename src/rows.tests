@@ -81,6 +81,20 @@ expect read_leaf("Ledger\n{opening}") fails InvalidLedger {
   message: "line 1: the header has no `date` column",
 }
 
+test "a ledger of blank lines has no header, however its last line ends" {
+  text = each("", "\u{feff}") + each("", "\n", " \r\n\t\n") + each(" ", "\r", " \r")
+  expect read_leaf(text) fails InvalidLedger { message: "line 1: the header has no `date` column" }
+}
+
+test "a faulty header is refused by its own line, after any blank ones" {
+  (ending, message) = each(
+    (",\"note\n \n", "a quote isn't closed, on line 3"),
+    (",\"note\n \n\"\n", "line 3: {line_break}"),
+    (",\"note\n \n\"x\n", "line 3: {line_break}"),
+  )
+  expect read_leaf(" \r\n\t\n{columns}{ending}") fails InvalidLedger { message }
+}
+
 // ## Quotes and line breaks
 
 table Note    | text: Str                          | is_refused: Bool {

@@ -58,6 +58,13 @@ pub fn Book.issue(edit self, unnumbered: Draft) -> Text {
   text
 }
 
+// Issues the drafts in order, and returns their texts.
+pub fn Book.issue_all(edit self, drafts: [Draft]) -> List<Text> {
+  var texts = List<Text>()
+  for unnumbered in drafts { texts.push(@issue(unnumbered)) }
+  texts
+}
+
 pub fn Book.copy_of(self, number: Int) -> Text? {
   claim result == if 1 <= number <= @invoices.size { @invoices[number - 1].text } else { none }
 

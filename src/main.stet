@@ -7,7 +7,7 @@ import time
 import ./billing { Billing, Stopped }
 import ./book { Book }
 import ./comparison
-import ./days { Span }
+import ./days { Day, Span }
 import ./differences
 import ./first_day { first_day }
 import ./invoicing
@@ -80,19 +80,20 @@ spec fn Period.is_met_by(self, span: Span, lots: [Lot]) -> Bool {
     }
 }
 
+fn refuse_if_no_days(first: Day, through: time.Date) {
+  if first > through.day_number() {
+    dates = "from {days.date(first)} through {through}"
+    fail invalid_input("there are no days {dates}, so check --from and --through")
+  }
+}
+
 fn Period.span(self, entries: Ledger) -> Span {
   claim if succeeds { @is_met_by(result, entries.lots) }
 
-  earliest = first_day(entries) else fail invalid_input("the ledger has no rows")
+  first = @from?.day_number() else first_day(entries) else panic("an empty ledger is refused")
   prove every received in entries.lots { received.has_row_on(received.receipt.day) }
-  first = @from?.day_number() else earliest
-  last = @through.day_number()
-  if first > last {
-    dates = "from {days.date(first)} through {days.date(last)}"
-    fail invalid_input("there are no days {dates}, so check --from and --through")
-  }
-
-  Span { start: first, end: last + 1 }
+  refuse_if_no_days(first, @through)
+  Span { start: first, end: @through.day_number() + 1 }
 }
 
 // Also returns the rate card that the lots took their tariffs from.
@@ -100,6 +101,7 @@ fn read_ledger(file: cli.File) -> (Ledger, Map<Text, Tariff>) {
   text = io.read_text(file.path()) catch e { fail invalid_input("{e}") }
   tariffs = legacy.tariffs()
   entries = ledger.read(text, tariffs) catch e { fail invalid_input("{file}: {e.message}") }
+  if entries.lots.is_empty() { fail invalid_input("the ledger has no rows") }
   (entries, tariffs)
 }
 
@@ -163,6 +165,19 @@ fn save_book(file: cli.File, seen: List<u8>?, changed: Book) {
   }
 }
 
+fn invoices_text(texts: [Text]) -> Text {
+  if texts.is_empty() { "Nothing to invoice.\n" } else { texts.join("\n") }
+}
+
+// These are in the saved book, so running again wouldn't print them if the output is lost.
+fn print_issued(texts: [Text], last_number: Int) {
+  print(invoices_text(texts)) catch e {
+    if texts.is_empty() { fail e }
+    numbers = "{last_number - texts.size + 1} through {last_number}"
+    fail Failure { ..e, message: "{e.message}. The book was saved, so reprint numbers {numbers}" }
+  }
+}
+
 fn invoice(file: cli.File, options: Invoicing) -> Exit {
   claim if options.draft { save_book never called }
   claim before print(_) { options.draft or save_book returned _ }
@@ -175,24 +190,15 @@ fn invoice(file: cli.File, options: Invoicing) -> Exit {
   saved = read_book_file(options.book)
   var kept = options.open_book(saved)
   (entries, card) = read_ledger(file)
-
-  // This refuses what a statement for all of the book's days would.
-  _ = Period { from: kept.coverage.span().first_date(), through: options.through }.span(entries)
+  refuse_if_no_days(kept.coverage.span().start, options.through)
 
   prepared = invoicing.prepare(edit kept, entries, card, options.through)
-  var texts = List<Text>()
-  for draft in prepared.drafts {
-    texts.push(if options.draft { draft.printed("Draft") } else { kept.issue(draft) })
-  }
-
-  if not options.draft { save_book(options.book, saved, kept) }
-  print(if texts.is_empty() { "Nothing to invoice.\n" } else { texts.join("\n") }) catch e {
-    if options.draft or texts.is_empty() { fail e }
-
-    // Running again wouldn't print these.
-    last = kept.invoices.size
-    advice = "The book was saved, so reprint numbers {last - texts.size + 1} through {last}"
-    fail Failure { ..e, message: "{e.message}. {advice}" }
+  if options.draft {
+    print(invoices_text(prepared.drafts.map(draft => draft.printed("Draft"))))
+  } else {
+    texts = kept.issue_all(prepared.drafts)
+    save_book(options.book, saved, kept)
+    print_issued(texts, last_number: kept.invoices.size)
   }
 
   report_stops(prepared.stopped)

@@ -11,9 +11,9 @@ import ./tally { Unit }
 // `lines` has every sack-day that the lot spent in storage during the period.
 pub data Bill { lot: Lot, stock: Stock, lines: List<Run<Terms>> }
 
-pub data Stopped { lot: Lot, shortfall: Shortfall }
+pub data StoppedLot { lot: Lot, shortfall: Shortfall }
 
-pub fn Stopped.explanation(self) -> Text {
+pub fn StoppedLot.explanation(self) -> Text {
   movement = @shortfall.movement
   verb: Str = match movement.action {
     :sell(_) => "sells"
@@ -26,7 +26,7 @@ pub fn Stopped.explanation(self) -> Text {
     + "but holds {@shortfall.held} on {days.date(movement.day)}."
 }
 
-pub data Billing { period: Span, bills: List<Bill> = [], stopped: List<Stopped> = [] }
+pub data Billing { period: Span, bills: List<Bill> = [], stopped: List<StoppedLot> = [] }
 
 // What some lines charge one party.
 pub spec fn charged_to(lines: [Run<Terms>], party: Str, unit: Unit) -> Int {
@@ -128,7 +128,7 @@ pub fn bill_lots(lots: [Lot], period: Span) -> Billing {
   var billing = Billing { period }
   for received in lots {
     bill = bill_lot(received, period) catch shortfall {
-      billing.stopped.push(Stopped { lot: received, shortfall })
+      billing.stopped.push(StoppedLot { lot: received, shortfall })
       continue
     }
 

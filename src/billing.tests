@@ -16,7 +16,7 @@ test "too large a collection from a part stops its whole lot, whatever its date,
   billing = bill_lots([faulty, sound], period)
   expect billing.bills == [bill_lot(sound, period)]
   expect billing.stopped
-    == [Stopped { lot: faulty, shortfall: Shortfall { movement: collection, held: 10 } }]
+    == [StoppedLot { lot: faulty, shortfall: Shortfall { movement: collection, held: 10 } }]
 }
 
 test "a stopped lot's explanation says what its row tried to do" {

@@ -2,7 +2,8 @@
 import unicode
 import ./billing { Billing, owed }
 import ./differences {
-  Account, Figures, Item, adds_up, new_bill_among, new_bill_in, old_bill_among, old_bill_in,
+  Reconciliation, Figures, PricedDifference, adds_up, new_bill_among, new_bill_in, old_bill_among,
+  old_bill_in,
 }
 import ./legacy { Legacy }
 import ./names
@@ -53,33 +54,33 @@ pub fn compare(billed: Billing) -> Comparison {
 
   var comparison = Comparison {}
   for bill in billed.bills {
-    accounts = differences.explain(bill, Legacy.bill(bill.lot, billed.period))
-    comparison.add_lot(accounts, bill.lot.receipt.producer)
+    reconciled = differences.explain(bill, Legacy.bill(bill.lot, billed.period))
+    comparison.add_lot(reconciled, bill.lot.receipt.producer)
   }
 
   comparison
 }
 
-fn Comparison.add_lot(edit self, accounts: [Account], producer: Str) {
+fn Comparison.add_lot(edit self, reconciled: [Reconciliation], producer: Str) {
   claim if succeeds {
     every owner: Text, unit: Unit {
       @old_bill(owner, unit)
-          == (old self).old_bill(owner, unit) + old_bill_among(accounts, owner, unit)
+          == (old self).old_bill(owner, unit) + old_bill_among(reconciled, owner, unit)
         and @new_bill(owner, unit)
-          == (old self).new_bill(owner, unit) + new_bill_among(accounts, owner, unit)
+          == (old self).new_bill(owner, unit) + new_bill_among(reconciled, owner, unit)
     }
   }
 
-  for at, account in accounts {
+  for at, reconciliation in reconciled {
     invariant every owner: Text, unit: Unit {
       @old_bill(owner, unit)
-          == (old self).old_bill(owner, unit) + old_bill_among(accounts[..at], owner, unit)
+          == (old self).old_bill(owner, unit) + old_bill_among(reconciled[..at], owner, unit)
         and @new_bill(owner, unit)
-          == (old self).new_bill(owner, unit) + new_bill_among(accounts[..at], owner, unit)
+          == (old self).new_bill(owner, unit) + new_bill_among(reconciled[..at], owner, unit)
     }
 
-    edit side = if account.party == producer { @producers } else { @buyers }
-    side.get_or_insert(account.party, Figures {}).add(account.figures)
+    edit side = if reconciliation.party == producer { @producers } else { @buyers }
+    side.get_or_insert(reconciliation.party, Figures {}).add(reconciliation.figures)
   }
 }
 
@@ -152,7 +153,7 @@ fn Comparison.summary(self) -> Text {
   unicode.format_table(rows, [:left, :right, :right, :right, :right, :right, :right])
 }
 
-fn reason(item: Item) -> Text {
+fn reason(item: PricedDifference) -> Text {
   match item.run.detail.reason {
     :collected => "already collected"
     :moved_to(party, basis) => "{basis.text}, now charged to {party}"
@@ -164,7 +165,7 @@ fn reason(item: Item) -> Text {
   }
 }
 
-fn item_row(item: Item) -> List<Text> {
+fn item_row(item: PricedDifference) -> List<Text> {
   run = item.run
   facts: List<Text> = [
     run.detail.lot,

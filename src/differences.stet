@@ -1,5 +1,6 @@
 // Sets a lot's old bill beside its new one, and gives a reason for each sack-day that differs.
-// Nothing can be proved of the Python, so an Account is only made once it's been seen to add up.
+// Nothing can be proved of the Python, so a Reconciliation is only made once it's been seen to add
+// up.
 import ./billing { Bill, charged_to }
 import ./days { Span }
 import ./legacy { OldCharge }
@@ -18,12 +19,16 @@ pub type Reason =
 // How one party's charge for a sack-day changed. A rate is none if that bill didn't charge them.
 pub data Difference { lot: Text, party: Text, reason: Reason, old_rate: Rate?, new_rate: Rate? }
 
-pub data Item { run: Run<Difference>, change: Tally }
+pub data PricedDifference { run: Run<Difference>, change: Tally }
 
-pub data Figures { old_bill: Tally = Tally {}, items: List<Item> = [], new_bill: Tally = Tally {} }
+pub data Figures {
+  old_bill: Tally = Tally {},
+  items: List<PricedDifference> = [],
+  new_bill: Tally = Tally {},
+}
 
 // One party's figures for one received lot.
-pub type Account { pub readonly party: Text, pub readonly figures: Figures }
+pub type Reconciliation { pub readonly party: Text, pub readonly figures: Figures }
   claim adds_up(@figures)
 
 pub spec fn adds_up(figures: Figures) -> Bool {
@@ -47,12 +52,12 @@ pub fn Figures.add(edit self, other: Figures) {
 // The old bill differs from the new one in a way that no Reason covers.
 pub data Unexplained { lot: Text, party: Text }
 
-fn Account.checked(party: Str, figures: Figures) -> Account? {
+fn Reconciliation.checked(party: Str, figures: Figures) -> Reconciliation? {
   claim if succeeds { (result is not none) == adds_up(figures) }
 
   var total = figures.old_bill
   for item in figures.items { total = total.plus(item.change) }
-  if total == figures.new_bill { Account { party, figures } } else { none }
+  if total == figures.new_bill { Reconciliation { party, figures } } else { none }
 }
 
 // Returns true if a charge's rate is, on each of its days, that for the time since the first sale.
@@ -136,17 +141,17 @@ pub spec fn new_bill_in(by_party: Map<Text, Figures>, party: Str, unit: Unit) ->
   if by_party.get(party) is some(figures) { figures.new_bill.counted_in(unit) } else { 0 }
 }
 
-pub spec fn new_bill_among(accounts: [Account], party: Str, unit: Unit) -> Int {
-  accounts.sum(account => if account.party == party {
-    account.figures.new_bill.counted_in(unit)
+pub spec fn new_bill_among(reconciled: [Reconciliation], party: Str, unit: Unit) -> Int {
+  reconciled.sum(reconciliation => if reconciliation.party == party {
+    reconciliation.figures.new_bill.counted_in(unit)
   } else {
     0
   })
 }
 
-pub spec fn old_bill_among(accounts: [Account], party: Str, unit: Unit) -> Int {
-  accounts.sum(account => if account.party == party {
-    account.figures.old_bill.counted_in(unit)
+pub spec fn old_bill_among(reconciled: [Reconciliation], party: Str, unit: Unit) -> Int {
+  reconciled.sum(reconciliation => if reconciliation.party == party {
+    reconciliation.figures.old_bill.counted_in(unit)
   } else {
     0
   })
@@ -189,14 +194,15 @@ fn figures_by_party(bill: Bill, old_charges: [OldCharge]) -> Map<Text, Figures> 
     }
 
     change = tally.charged(run, run.detail.new_rate).minus(tally.charged(run, run.detail.old_rate))
-    by_party.get_or_insert(run.detail.party, Figures {}).items.push(Item { run, change })
+    by_party.get_or_insert(run.detail.party, Figures {}).items
+      .push(PricedDifference { run, change })
   }
 
   by_party
 }
 
-// Returns an account for each party who is on either bill.
-pub fn explain(bill: Bill, old_charges: [OldCharge]) -> List<Account> {
+// Returns a reconciliation for each party who is on either bill.
+pub fn explain(bill: Bill, old_charges: [OldCharge]) -> List<Reconciliation> {
   // The figures that were seen to add up are those of the two bills.
   claim if succeeds {
     every party: Text, unit: Unit {
@@ -206,19 +212,19 @@ pub fn explain(bill: Bill, old_charges: [OldCharge]) -> List<Account> {
   }
 
   by_party = figures_by_party(bill, old_charges)
-  var accounts = List<Account>()
+  var reconciled = List<Reconciliation>()
   for party, figures in by_party {
     invariant every other: Text, unit: Unit {
-      old_bill_among(accounts, other, unit)
+      old_bill_among(reconciled, other, unit)
           == (if _rest.has(other) { 0 } else { old_bill_in(by_party, other, unit) })
-        and new_bill_among(accounts, other, unit)
+        and new_bill_among(reconciled, other, unit)
           == (if _rest.has(other) { 0 } else { new_bill_in(by_party, other, unit) })
     }
 
-    account = Account.checked(party, figures)
+    reconciliation = Reconciliation.checked(party, figures)
       else fail Unexplained { lot: bill.lot.receipt.lot, party }
-    accounts.push(account)
+    reconciled.push(reconciliation)
   }
 
-  accounts
+  reconciled
 }

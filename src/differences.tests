@@ -6,8 +6,8 @@ const period = Span { start: 0, end: 50 }
 
 fn explained(movements: [Movement]) -> List<Text> {
   received = lot_with(movements)
-  accounts = explain(billing.bill_lot(received, period), Legacy.bill(received, period))
-  accounts.flat_map(account => account.figures.items).map(item => {
+  reconciled = explain(billing.bill_lot(received, period), Legacy.bill(received, period))
+  reconciled.flat_map(reconciliation => reconciliation.figures.items).map(item => {
     detail = item.run.detail
     "{detail.party} {item.change.sack_days} {item.change.amount} {short_reason(detail.reason)}"
   })

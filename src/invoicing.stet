@@ -1,6 +1,6 @@
 // Works out one run's invoices from the book and the ledger.
 import time
-import ./billing { Billing, Stopped }
+import ./billing { Billing, StoppedLot }
 import ./book { Book }
 import ./charges { Line }
 import ./coverage { Coverage }
@@ -14,7 +14,7 @@ import ./stops { Stops }
 import ./tally { Unit }
 import ./tariff { Tariff }
 
-pub data Prepared { drafts: List<Draft>, stopped: List<Stopped> }
+pub data Prepared { drafts: List<Draft>, stopped: List<StoppedLot> }
 
 // Returns what the billed lots should have been charged before the new days, on each day's own
 // card.
@@ -87,19 +87,19 @@ fn to_issue(take drafts: List<Draft>, has_one_card: Bool) -> List<Draft> {
 // Records in the book that its days are covered up to `through`, but issues nothing.
 pub fn prepare(
   edit kept: Book,
-  entries: Ledger,
+  ledger: Ledger,
   card: Map<Text, Tariff>,
   through: time.Date,
 ) -> Prepared {
   claim kept.invoices == (old kept).invoices
 
   new_days = Span { start: kept.coverage.span().end, end: through.day_number() + 1 }
-  billed = billing.bill_lots(entries.lots, new_days)
+  billed = billing.bill_lots(ledger.lots, new_days)
 
   // This comes first, since a grade may be on no card but this run's.
   kept.cover(new_days.end, card)
 
-  var spellings = Spellings(entries.lots, billed.bills)
+  var spellings = Spellings(ledger.lots, billed.bills)
   invoiced = spellings.invoiced_lines(kept)
   var origins = kept.origins().respelled(edit spellings.owners, edit spellings.numbers)
   origins.record_bills(billed.bills, invoiced)

@@ -4,7 +4,7 @@ import glue
 import io
 import system
 import time
-import ./billing { Billing, Stopped }
+import ./billing { Billing, StoppedLot }
 import ./book { Book }
 import ./comparison
 import ./days { Day, Span }
@@ -51,7 +51,7 @@ table Exit      | code: u8 {
   lots_stopped  | 1
   invalid_input | 2
   legacy_failed | 3
-  output_lost   | 4
+  write_failed  | 4
 }
 
 // Nothing else writes a file.
@@ -62,7 +62,7 @@ type Failure { exit: Exit, message: Text }
 
 fn print(report: Str) {
   io.write_stdout(report) catch e {
-    fail Failure { exit: :output_lost, message: "the output is incomplete: {e}" }
+    fail Failure { exit: :write_failed, message: "the output is incomplete: {e}" }
   }
 }
 
@@ -87,11 +87,11 @@ fn refuse_if_no_days(first: Day, through: time.Date) {
   }
 }
 
-fn Period.span(self, entries: Ledger) -> Span {
-  claim if succeeds { @is_met_by(result, entries.lots) }
+fn Period.span(self, ledger: Ledger) -> Span {
+  claim if succeeds { @is_met_by(result, ledger.lots) }
 
-  first = @from?.day_number() else first_day(entries) else panic("an empty ledger is refused")
-  prove every received in entries.lots { received.has_row_on(received.receipt.day) }
+  first = @from?.day_number() else first_day(ledger) else panic("an empty ledger is refused")
+  prove every received in ledger.lots { received.has_row_on(received.receipt.day) }
   refuse_if_no_days(first, @through)
   Span { start: first, end: @through.day_number() + 1 }
 }
@@ -100,12 +100,12 @@ fn Period.span(self, entries: Ledger) -> Span {
 fn read_ledger(file: cli.File) -> (Ledger, Map<Text, Tariff>) {
   text = io.read_text(file.path()) catch e { fail invalid_input("{e}") }
   tariffs = legacy.tariffs()
-  entries = ledger.read(text, tariffs) catch e { fail invalid_input("{file}: {e.message}") }
-  if entries.lots.is_empty() { fail invalid_input("the ledger has no rows") }
-  (entries, tariffs)
+  ledger = ledger.read(text, tariffs) catch e { fail invalid_input("{file}: {e.message}") }
+  if ledger.lots.is_empty() { fail invalid_input("the ledger has no rows") }
+  (ledger, tariffs)
 }
 
-fn report_stops(stops: [Stopped]) -> Exit {
+fn report_stops(stops: [StoppedLot]) -> Exit {
   for stopped in stops { io.print_error("tea-rent: {stopped.explanation()}") }
   if stops.is_empty() { :success } else { :lots_stopped }
 }
@@ -114,8 +114,8 @@ fn report_stops(stops: [Stopped]) -> Exit {
 fn print_billing<E>(file: cli.File, period: Period, report: fn(Billing) -> Text fails E) -> Exit {
   claim before billing.bill_lots(lots, span) { period.is_met_by(span, lots) }
 
-  (entries, _) = read_ledger(file)
-  billed = billing.bill_lots(entries.lots, period.span(entries))
+  (ledger, _) = read_ledger(file)
+  billed = billing.bill_lots(ledger.lots, period.span(ledger))
   print(report(billed))
   report_stops(billed.stopped)
 }
@@ -151,8 +151,8 @@ fn Invoicing.open_book(self, saved: List<u8>?) -> Book {
   kept
 }
 
-// `seen` is what the file held when this run read it. Saving over anything else would lose another
-// run's invoices, and use their numbers again.
+// `seen` is what was in the file when this run read it. Saving over anything else would lose
+// another run's invoices, and use their numbers again.
 fn save_book(file: cli.File, seen: List<u8>?, changed: Book) {
   io.update(file.path(), current => {
     if current != seen {
@@ -161,7 +161,7 @@ fn save_book(file: cli.File, seen: List<u8>?, changed: Book) {
 
     changed.encode()
   }) catch io.Error(e) {
-    fail Failure { exit: :output_lost, message: "saving the book failed: {e}" }
+    fail Failure { exit: :write_failed, message: "saving the book failed: {e}" }
   }
 }
 
@@ -189,10 +189,10 @@ fn invoice(file: cli.File, options: Invoicing) -> Exit {
 
   saved = read_book_file(options.book)
   var kept = options.open_book(saved)
-  (entries, card) = read_ledger(file)
+  (ledger, card) = read_ledger(file)
   refuse_if_no_days(kept.coverage.span().start, options.through)
 
-  prepared = invoicing.prepare(edit kept, entries, card, options.through)
+  prepared = invoicing.prepare(edit kept, ledger, card, options.through)
   if options.draft {
     print(invoices_text(prepared.drafts.map(draft => draft.printed("Draft"))))
   } else {
@@ -241,9 +241,9 @@ fn main() -> u8 {
     return match e {
       Failure(failure) => exit_with(failure.exit, failure.message)
       tally.TotalTooLarge(_) => exit_with(:invalid_input, "the totals are too large to count")
-      differences.Unexplained(account) => exit_with(
+      differences.Unexplained(unexplained) => exit_with(
         :legacy_failed,
-        "can't explain the old module's bill to {account.party} for lot {account.lot}",
+        "can't explain the old module's bill to {unexplained.party} for lot {unexplained.lot}",
       )
       glue.LibraryError(cause) => exit_with(:legacy_failed, "the old module failed: {cause}")
     }

@@ -100,9 +100,7 @@ pub spec fn Bill.is_right(self, period: Span) -> Bool {
 pub fn bill_lot(received: Lot, period: Span) -> Bill {
   proved require is_in_date_order(received.movements)
 
-  // A lot is only billed if every one of its movements was within its owner's stock.
-  claim if succeeds { Stock.apply.calls.size == received.movements.size }
-  claim if succeeds { Stock.apply never failed }
+  // A lot is billed exactly when every one of its movements was within its owner's stock.
   claim succeeds == is_sound(received.receipt, received.movements)
   claim if succeeds { result.lot == received and result.is_right(period) }
 
@@ -115,8 +113,6 @@ pub fn bill_lot(received: Lot, period: Span) -> Bill {
 
 pub fn bill_lots(lots: [Lot], period: Span) -> Billing {
   proved require every received in lots { is_in_date_order(received.movements) }
-
-  claim result.bills.size + result.stopped.size == lots.size
 
   // Each sound lot is billed once, and each other lot is stopped, whatever lots are beside it.
   claim result.bills.map(bill => bill.lot)

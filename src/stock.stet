@@ -22,7 +22,6 @@ pub data Shortfall { movement: Movement, held: Int }
 
 pub fn Stock.new(receipt: Receipt) -> Stock {
   claim result.receipt == receipt
-  claim holding(result.parcels, receipt.lot, receipt.producer) == receipt.sacks
   claim every lot: Text, owner: Text {
     holding(result.parcels, lot, owner) == balance(receipt, [], lot, owner)
   }

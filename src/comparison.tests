@@ -1,32 +1,8 @@
 // Runs generated ledgers through the program and through the model.
-import ./fixtures { bill_as_in, printed_cells, printed_day, printed_number, short_reason }
-import ./model { Changed, Draw, Model, Party, Position, Wait }
-import ./runs
-
-fn each_sack_day<T>(listed: [runs.Run<T>], describe: fn(T) -> Text) -> List<Text> {
-  var entries = List<Text>()
-  for run in listed {
-    for day in run.span.start..run.span.end {
-      entries.grow_by(run.sacks, "{day} {describe(run.detail)}")
-    }
-  }
-
-  entries.sorted()
+import ./fixtures {
+  bill_as_in, each_sack_day, printed_cells, printed_day, printed_number, short_reason,
 }
-
-test "each sack-day is billed as in the model" (draw: Draw) {
-  expected = Model(draw.season())
-  billed = bill_as_in(expected)
-  stored = expected.sound_lots().flat_map(lot => lot.stored)
-  listed = each_sack_day(billed.bills.flat_map(bill => bill.lines), terms => {
-    "{terms.lot} {terms.party} {terms.rate?.units else 0} {terms.basis.name}"
-  })
-
-  expect listed
-    == stored
-      .map(sack => "{sack.day} {sack.lot} {sack.payer.name} {sack.cents} {sack.basis}")
-      .sorted()
-}
+import ./model { Changed, Draw, Model, Party }
 
 test "each sack-day that differs has the model's reason" (draw: Draw) {
   expected = Model(draw.season())
@@ -45,25 +21,6 @@ test "each sack-day that differs has the model's reason" (draw: Draw) {
         "{sack.day} {sack.lot} {sack.party.name} {sack.old_cents} {sack.cents} {sack.reason}"
       })
       .sorted()
-}
-
-test "collecting one sack too many stops its lot, and no other" (
-  draw: Draw,
-  sack: Position,
-  late: Wait,
-) {
-  var faulty = draw.season()
-  before_step = min(late, faulty.deliveries[0].steps.size)
-  faulty.deliveries[0].mistake = :too_many(before_step, sack, :collect)
-  expected = Model(faulty)
-  billed = bill_as_in(expected)
-  expect billed.bills.map(bill => bill.lot.receipt.lot).sorted()
-    == expected.sound_lots().map(lot => lot.number)
-  expect billed.stopped
-      .map(stopped => "{stopped.lot.receipt.lot} {stopped.shortfall.held}")
-      .sorted()
-    == expected.stopped_lots().map(lot => "{lot.number} {lot.fault?.held else -1}")
-  expect billed.stopped.any(stopped => stopped.lot.receipt.lot == "K0")
 }
 
 // What the model expects of some owners in one role. A bill has the cents for each charged

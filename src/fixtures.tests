@@ -8,6 +8,7 @@ import ./ledger
 import ./legacy
 import ./lot { Action, Lot, Movement, Receipt, Sacks }
 import ./model { Model }
+import ./runs { Run }
 import ./stock { Stock }
 import ./tariff { Band, Rate, Tariff }
 
@@ -64,4 +65,16 @@ pub fn printed_number(cell: Str) -> Int {
 
 pub fn printed_day(cell: Str) -> Int {
   time.Date.parse(cell)?.day_number() else panic("a date is printed here")
+}
+
+// Returns an entry for each sack on each day of some runs, sorted.
+pub fn each_sack_day<T>(listed: [Run<T>], describe: fn(T) -> Text) -> List<Text> {
+  var entries = List<Text>()
+  for run in listed {
+    for day in run.span.start..run.span.end {
+      entries.grow_by(run.sacks, "{day} {describe(run.detail)}")
+    }
+  }
+
+  entries.sorted()
 }

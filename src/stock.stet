@@ -232,10 +232,13 @@ pub fn Stock.after(receipt: Receipt, movements: [Movement]) -> Stock {
     }
 
     invariant follows(stock.parcels, receipt, movements[..at])
+
+    // The movements are in date order, so the next one never goes back in time.
     invariant if movements.get(at) is some(next) {
       every parcel in stock.parcels { parcel.is_settled_by(next.day) }
     }
 
+    // So a lot that gets to the end is sound.
     invariant every earlier in 0..at { is_possible(receipt, movements, earlier) }
 
     if movement.day < receipt.day { fail Shortfall { movement, held: 0 } }
